@@ -1,0 +1,105 @@
+// What it means for a thread to have no early loop, and the lemmas that thread.stet needs to keep
+// it so. Nothing here runs. `next` has the stitch that follows each one, where there is one.
+
+// The stitch that's reached by following some links, or none if the thread runs out first.
+pub spec fn follow(next: [Int?], start: Int, links: Int) -> Int? {
+  if links <= 0 { return start }
+  try next.get(try follow(next, start, links - 1))
+}
+
+// The thread never comes back to a stitch in fewer links than there are stitches.
+pub spec fn has_no_early_loop(next: [Int?]) -> Bool {
+  every start in 0..next.size {
+    every links in 1..next.size { follow(next, start, links) != some(start) }
+  }
+}
+
+// A walk can be taken in two parts.
+pub proof fn follow_on(next: [Int?], start: Int, first: Int, middle: Int, second: Int) {
+  require first >= 0 and second >= 0 and follow(next, start, first) == some(middle)
+  claim follow(next, start, first + second) == follow(next, middle, second)
+
+  if second > 0 { follow_on(next, start, first, middle, second - 1) }
+}
+
+// A thread that has run out stays run out.
+pub proof fn runs_out(next: [Int?], start: Int, links: Int, more_links: Int) {
+  require links <= more_links and follow(next, start, links) is none
+  claim follow(next, start, more_links) is none
+
+  if links < more_links { runs_out(next, start, links, more_links - 1) }
+}
+
+// Changing the link after `from` changes only the walks that pass through `from`.
+proof fn walk_is_same_or_passes(next: [Int?], from: Int, to: Int?, start: Int, links: Int) {
+  require 0 <= from < next.size and links >= 0
+
+  spec changed = next.with_item_at(from, to)
+  claim follow(changed, start, links) == follow(next, start, links) or any fewer in 0..links {
+    follow(next, start, fewer) == some(from) and follow(changed, start, fewer) == some(from)
+  }
+
+  if links > 0 { walk_is_same_or_passes(next, from, to, start, links - 1) }
+}
+
+// A loop that passes through a stitch is also a loop from that stitch.
+proof fn loop_turns(next: [Int?], start: Int, links: Int, fewer: Int, middle: Int) {
+  require 0 <= fewer < links
+  require follow(next, start, links) == some(start) and follow(next, start, fewer) == some(middle)
+  claim follow(next, middle, links) == some(middle)
+
+  follow_on(next, start, links, start, fewer)
+  follow_on(next, start, fewer, middle, links)
+}
+
+// After the link from `from` is changed, only a loop through `from` could be new.
+proof fn only_new_loops_matter(next: [Int?], from: Int, to: Int?) {
+  spec changed = next.with_item_at(from, to)
+
+  require 0 <= from < next.size and has_no_early_loop(next)
+  require every links in 1..next.size { follow(changed, from, links) != some(from) }
+
+  claim has_no_early_loop(changed)
+
+  prove every start in 0..next.size {
+    every links in 1..next.size { follow(changed, start, links) != some(start) }
+  } by {
+    walk_is_same_or_passes(next, from, to, start, links)
+    prove every fewer in 0..links {
+      if follow(changed, start, fewer) == some(from)
+          and follow(changed, start, links) == some(start) {
+        follow(changed, from, links) == some(from)
+      }
+    } by {
+      loop_turns(changed, start, links, fewer, from)
+    }
+  }
+}
+
+pub proof fn cutting_makes_no_loop(next: [Int?], from: Int) {
+  require 0 <= from < next.size and has_no_early_loop(next)
+
+  spec changed = next.with_item_at(from, none)
+  claim has_no_early_loop(changed)
+
+  prove every links in 1..next.size { follow(changed, from, links) is none } by {
+    runs_out(changed, from, 1, links)
+  }
+
+  only_new_loops_matter(next, from, none)
+}
+
+pub proof fn joining_makes_no_loop(next: [Int?], from: Int, to: Int) {
+  require 0 <= from < next.size and has_no_early_loop(next)
+  require every links in 0..next.size - 1 { follow(next, to, links) != some(from) }
+
+  spec changed = next.with_item_at(from, some(to))
+  claim has_no_early_loop(changed)
+
+  prove every links in 1..next.size { follow(changed, from, links) != some(from) } by {
+    follow_on(changed, from, 1, to, links - 1)
+    walk_is_same_or_passes(next, from, some(to), to, links - 1)
+  }
+
+  only_new_loops_matter(next, from, some(to))
+}
