@@ -87,7 +87,7 @@ pub spec fn Thread.is_early_loop(self, stitches: [Int], link: Link) -> Bool {
 
 pub fn Thread.join(edit self, link: Link) {
   require 0 <= link.from < @next.size and 0 <= link.to < @next.size
-  require @next[link.from] is none and not @is_reached(link.to)
+  proved require @next[link.from] is none and not @is_reached(link.to)
   claim fails == ((old self).early_loop(link) is not none)
   claim if fails EarlyLoop { stitches } {
     identical(self, old self) and @is_early_loop(stitches, link)

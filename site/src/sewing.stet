@@ -1,0 +1,107 @@
+// A puzzle and the hidden stitches that a player has put in it. Every move goes through here.
+import ./grid { Hole, Stitch }
+import ./puzzle { Clue, Puzzle }
+import ./thread { EarlyLoop, Link, Thread }
+
+pub type Refusal = same_hole | too_far(steps: Int) | taken | early_loop(stitches: List<Int>)
+
+pub type Sewing { pub readonly puzzle: Puzzle, pub readonly thread: Thread }
+  claim @thread.next.size == @puzzle.stitches.size
+  // Hidden stitches never exceed the reach.
+  claim every from in 0..@thread.next.size {
+    if @thread.next[from] is some(to) { @puzzle.can_reach(Link { from, to }) }
+  }
+
+// A piece of the finished thread, on one side of the cloth or the other.
+pub data Pass { stitch: Stitch, is_visible: Bool }
+
+pub fn Sewing.new(take puzzle: Puzzle) -> Sewing {
+  thread = Thread(puzzle.stitches.size)
+  Sewing { puzzle, thread }
+}
+
+// Sews a hidden stitch, in place of any that left the same hole.
+pub fn Sewing.sew(edit self, link: Link) {
+  require 0 <= link.from < @thread.next.size and 0 <= link.to < @thread.next.size
+  claim @puzzle == old @puzzle
+  claim if fails { identical(self, old self) }
+  claim if succeeds {
+    @thread.next == (old @thread.next).with_item_at(link.from, some(link.to))
+  }
+
+  // A stitch is refused only for breaking one of the three rules.
+  spec others = without_link((old self).thread, link.from)
+  claim succeeds
+    == (@puzzle.can_reach(link)
+      and not others.is_reached(link.to)
+      and others.early_loop(link) is none)
+  claim if fails Refusal.early_loop(stitches) { others.is_early_loop(stitches, link) }
+
+  steps = @puzzle.hidden(link).length()
+  if steps == 0 { fail Refusal.same_hole }
+  if steps > @puzzle.reach { fail Refusal.too_far(steps) }
+
+  var thread = without_link(@thread, link.from)
+  if thread.is_reached(link.to) { fail Refusal.taken }
+  thread.join(link) catch loop_found { fail Refusal.early_loop(loop_found.stitches) }
+  @thread = thread
+}
+
+fn without_link(take thread: Thread, from: Int) -> Thread {
+  thread.cut(from)
+  thread
+}
+
+pub fn Sewing.unpick(edit self, from: Int) {
+  require 0 <= from < @thread.next.size
+  claim @puzzle == old @puzzle and @thread.next == (old @thread.next).with_item_at(from, none)
+
+  @thread.cut(from)
+}
+
+pub fn Sewing.broken_clues(self) -> List<Clue> {
+  @puzzle.clues.filter(clue => @puzzle.verdict(@thread, clue) == :broken)
+}
+
+pub fn Sewing.is_solved(self) -> Bool {
+  claim result
+    == (@thread.is_complete()
+      and every clue in @puzzle.clues { @puzzle.verdict(@thread, clue) == :met })
+
+  @thread.is_complete() and @broken_clues().is_empty()
+}
+
+// The whole path of a complete thread, in the order that a needle would sew it.
+pub fn Sewing.passes(self) -> List<Pass> {
+  require @thread.is_complete()
+  spec order = @thread.order()
+
+  // It alternates strictly between front and back, and has the visible stitches in their order.
+  claim result.size == 2 * @puzzle.stitches.size
+  claim every at, pass in result { pass.is_visible == (at % 2 == 0) }
+  claim every at, stitch in order { result[2 * at].stitch == @puzzle.stitches[stitch] }
+
+  // It's unbroken, and ends where it began.
+  claim every at in 1..result.size { result[at - 1].stitch.end == result[at].stitch.start }
+  claim result[result.size - 1].stitch.end == result[0].stitch.start
+  claim every pass in result { pass.is_visible or pass.stitch.length() <= @puzzle.reach }
+
+  stitches = @thread.order()
+  var passes = List<Pass>()
+  for at, from in stitches {
+    invariant if at > 0 {
+      passes[2 * at - 1].stitch.end
+        == @puzzle.stitches[stitches[if at < stitches.size { at } else { 0 }]].start
+    }
+
+    invariant every later in 1..passes.size {
+      passes[later - 1].stitch.end == passes[later].stitch.start
+    }
+
+    to = if at + 1 < stitches.size { stitches[at + 1] } else { stitches[0] }
+    passes.push(Pass { stitch: @puzzle.stitches[from], is_visible: true })
+    passes.push(Pass { stitch: @puzzle.hidden(Link { from, to }), is_visible: false })
+  }
+
+  passes
+}

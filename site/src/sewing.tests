@@ -1,0 +1,58 @@
+import ./grid { Square }
+import ./samples { box, sewn }
+
+const left_square = Square { corner: Hole { column: 0, row: 0 } }
+const backward = [(0, 3), (3, 2), (2, 1), (1, 0)]
+
+test "a hidden stitch may be as long as the reach, and no longer" {
+  var sewing = Sewing(box(2))
+  expect sewing.sew(Link { from: 0, to: 3 }) fails Refusal.too_far(3)
+  expect sewn(box(3), [(0, 3)]).thread.next[0] == 3
+}
+
+test "the needle can't come up where it went down" {
+  var sewing = Sewing(box(3))
+  expect sewing.sew(Link { from: 0, to: 1 }) fails Refusal.same_hole
+}
+
+test "a start takes only one thread" {
+  var sewing = sewn(box(3), [(0, 3)])
+  expect sewing.sew(Link { from: 1, to: 3 }) fails Refusal.taken
+}
+
+test "sewing again from a hole replaces its stitch, unless the new one is refused" {
+  var sewing = sewn(box(3), [(0, 3), (2, 0)])
+  expect sewing.sew(Link { from: 0, to: 2 }) fails Refusal.early_loop([2, 0])
+  expect sewing.thread.next[0] == 3
+  sewing.unpick(2)
+  sewing.sew(Link { from: 0, to: 2 })
+  expect sewing.thread.links() == [Link { from: 0, to: 2 }]
+}
+
+test "a length clue is judged once its stitch is sewn" {
+  clue = Clue.length(0, 3)
+  puzzle = box(3, clues: [clue])
+  expect puzzle.verdict(sewn(puzzle, [(1, 3)]).thread, clue) == :open
+  expect puzzle.verdict(sewn(puzzle, [(0, 3)]).thread, clue) == :met
+  expect puzzle.verdict(sewn(puzzle, [(0, 2)]).thread, clue) == :broken
+}
+
+test "a square is broken by too many threads, or by too few once all are sewn" {
+  one = Clue.crossings(left_square, 1)
+  puzzle = box(3)
+  expect puzzle.verdict(sewn(puzzle, [(0, 2)]).thread, one) == :open
+  expect puzzle.verdict(sewn(puzzle, [(0, 3)]).thread, one) == :met
+  expect puzzle.verdict(sewn(puzzle, [(0, 3), (3, 2)]).thread, one) == :broken
+  expect puzzle.verdict(sewn(puzzle, backward).thread, :crossings(left_square, 5)) == :broken
+}
+
+test "a puzzle is solved by a complete thread that meets every clue" {
+  expect sewn(box(3, clues: [:crossings(left_square, 4)]), backward).is_solved()
+  expect not sewn(box(3, clues: [:length(2, 1)]), backward).is_solved()
+  expect not sewn(box(3), backward[..3]).is_solved()
+}
+
+test "the finished thread goes front, back, front, back" {
+  names = sewn(box(3), backward).passes().map(pass => pass.stitch.end.name())
+  expect names == ["C1", "A2", "A1", "C2", "A2", "C1", "C2", "A1"]
+}
