@@ -1,0 +1,97 @@
+// The reasoning that a player can do by looking at the cloth, with no notes and no guesses. The
+// weaver adds clues until this is enough, and hints are drawn from it.
+import ./grid { Square }
+import ./puzzle { Clue }
+import ./sewing { Sewing }
+import ./thread { Link }
+
+pub type Reason =
+  // The loose end has nowhere else to go.
+  | only_way_out
+  // No other loose end can get to that start.
+  | only_way_in
+  // The square needs every thread that could still cross it.
+  | square_needs_it(Square)
+
+pub data Deduction { link: Link, reason: Reason }
+
+// Why a loose end can't go to a free start that's within its reach.
+pub type Obstacle = wrong_length | full_square | early_loop
+
+// The links that are forced by what's been sewn. One that's forced twice over is listed twice.
+pub fn deductions(sewing: Sewing) -> List<Deduction> {
+  possible = possible_links(sewing)
+  var found = List<Deduction>()
+  for link in possible {
+    if possible.all(other => other.from != link.from or other == link) {
+      found.push(Deduction { link, reason: :only_way_out })
+    }
+
+    if possible.all(other => other.to != link.to or other == link) {
+      found.push(Deduction { link, reason: :only_way_in })
+    }
+  }
+
+  for clue in sewing.puzzle.clues {
+    :crossings(square, count) = clue else continue
+    crossing = possible.filter(link => sewing.puzzle.hidden(link).crosses(square))
+    if sewing.puzzle.crossings(sewing.thread, square) + crossing.size == count {
+      for link in crossing {
+        found.push(Deduction { link, reason: :square_needs_it(square) })
+      }
+    }
+  }
+
+  found
+}
+
+// The links that could be sewn next without breaking a rule or a clue.
+pub fn possible_links(sewing: Sewing) -> List<Link> {
+  links_in_reach(sewing).filter(link => obstacle(sewing, link) is none)
+}
+
+// The links from a loose end to a free start that are short enough.
+pub fn links_in_reach(sewing: Sewing) -> List<Link> {
+  var links = List<Link>()
+  for from, following in sewing.thread.next {
+    if following is not none { continue }
+    for to in 0..sewing.thread.next.size {
+      link = Link { from, to }
+      if sewing.puzzle.can_reach(link) and not sewing.thread.is_reached(to) { links.push(link) }
+    }
+  }
+
+  links
+}
+
+pub fn obstacle(sewing: Sewing, link: Link) -> Obstacle? {
+  length = sewing.puzzle.hidden(link).length()
+  if sewing.puzzle.given_length(link.from) is some(steps) and steps != length {
+    return :wrong_length
+  }
+
+  if sewing.puzzle.clues.any(clue => would_overfill(sewing, link, clue)) { return :full_square }
+  if sewing.thread.early_loop(link) is not none { return :early_loop }
+  none
+}
+
+fn would_overfill(sewing: Sewing, link: Link, clue: Clue) -> Bool {
+  :crossings(square, count) = clue else return false
+  sewing.puzzle.hidden(link).crosses(square)
+    and sewing.puzzle.crossings(sewing.thread, square) >= count
+}
+
+// Sews all that's forced, and then all that's forced by that, for at most so many rounds.
+pub fn deduce(take sewing: Sewing, rounds: Int) -> Sewing {
+  for _ in 0..rounds {
+    forced = deductions(sewing)
+    if forced.is_empty() { break }
+
+    // Forced links can only clash if the puzzle has no answer from here.
+    for deduction in forced {
+      sewing.sew(deduction.link) catch _ { return sewing }
+    }
+  }
+
+  sewing
+}
