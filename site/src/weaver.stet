@@ -1,0 +1,106 @@
+// Makes a puzzle for a dragon. It hides a random thread behind it, and then gives enough clues for
+// that thread to be deduced. The same number always gives the same puzzle.
+import random { Rng }
+import ./deduction { deduce, links_in_reach }
+import ./dragons { Dragon }
+import ./grid { Hole, Square }
+import ./puzzle { Clue, Puzzle }
+import ./sewing { Sewing }
+import ./thread { Link }
+
+// Returns the puzzle with its answer sewn.
+pub fn weave(dragon: Dragon, number: Int) -> Sewing {
+  var rng = random.stream(number, Int(dragon))
+  bare = Sewing(dragon.bare_puzzle())
+  tidy_links = links_in_reach(bare).filter(link => is_tidy(bare.puzzle, link))
+  loop {
+    route = random_route(bare, tidy_links, edit rng) else continue
+    clues = enough_clues(route, dragon, edit rng) else continue
+    needed = fewest_clues(route, clues, dragon.rounds)
+    return deduce_from(route.puzzle, needed, dragon.rounds)
+  }
+}
+
+// A hidden stitch that ran over another stitch's hole would look as if it stopped there.
+fn is_tidy(puzzle: Puzzle, link: Link) -> Bool {
+  hidden = puzzle.hidden(link)
+  not puzzle.stitches.any(
+    stitch => hidden.passes_over(stitch.start) or hidden.passes_over(stitch.end)
+  )
+}
+
+// Sews at random where there's least choice. It gives none at a dead end.
+fn random_route(take sewing: Sewing, take choices: List<Link>, edit rng: Rng) -> Sewing? {
+  rng.shuffle(edit choices)
+  while not sewing.thread.is_complete() {
+    link = try choices.min_by(it => freedom(choices, it))
+    sewing.sew(link) catch _ { return none }
+    choices.retain(other => can_follow(sewing, link, other))
+  }
+
+  sewing
+}
+
+// How many choices the link's tighter end has.
+fn freedom(choices: [Link], link: Link) -> Int {
+  min(choices.count(it => it.from == link.from), choices.count(it => it.to == link.to))
+}
+
+// Two stitches between the same holes would lie on top of each other, so that's left out too.
+fn can_follow(sewing: Sewing, sewn: Link, other: Link) -> Bool {
+  if other.from == sewn.from or other.to == sewn.to { return false }
+  (a, b) = (sewing.puzzle.hidden(sewn), sewing.puzzle.hidden(other))
+  not (a.start == b.end and a.end == b.start) and sewing.thread.early_loop(other) is none
+}
+
+// Adds a clue wherever deduction gets stuck. It gives none if all of them wouldn't be enough.
+fn enough_clues(route: Sewing, dragon: Dragon, edit rng: Rng) -> List<Clue>? {
+  var unused = true_clues(route, dragon.size)
+  rng.shuffle(edit unused)
+  var clues = List<Clue>()
+  loop {
+    attempt = deduce_from(route.puzzle, clues, dragon.rounds)
+    if attempt.is_solved() { return clues }
+    unsettled = deduction.possible_links(attempt)
+    clues.push(
+      unused.remove(try unused.find_where(clue => bears_on(route.puzzle, clue, unsettled)))
+    )
+  }
+}
+
+// Every hidden length, and the count of every square that a thread crosses. Squares that nothing
+// crosses are dull in numbers, so only those on a sparse pattern are offered.
+fn true_clues(route: Sewing, size: Int) -> List<Clue> {
+  var clues =
+    route.thread.links().map(link => Clue.length(link.from, route.puzzle.hidden(link).length()))
+  for row in 0..size - 1 {
+    for column in 0..size - 1 {
+      square = Square { corner: Hole { column, row } }
+      count = route.puzzle.crossings(route.thread, square)
+      if count > 0 or (column + 2 * row) % 5 == 0 { clues.push(:crossings(square, count)) }
+    }
+  }
+
+  clues
+}
+
+fn bears_on(puzzle: Puzzle, clue: Clue, links: [Link]) -> Bool {
+  match clue {
+    :length(from, _) => links.count(link => link.from == from) > 1
+    :crossings(square, _) => links.any(link => puzzle.hidden(link).crosses(square))
+  }
+}
+
+// Takes out each clue that the others make needless.
+fn fewest_clues(route: Sewing, take clues: List<Clue>, rounds: Int) -> List<Clue> {
+  for at in reverse 0..clues.size {
+    clue = clues.remove(at)
+    if not deduce_from(route.puzzle, clues, rounds).is_solved() { clues.insert(at, clue) }
+  }
+
+  clues
+}
+
+fn deduce_from(bare: Puzzle, clues: List<Clue>, rounds: Int) -> Sewing {
+  deduce(Sewing(Puzzle { ..bare, clues }), rounds)
+}
