@@ -1,0 +1,27 @@
+main {
+  --hoop-size: min(100dvh - 4rem, 100vw - 29rem, 60rem);
+  display: grid;
+  grid-template:
+    "table title" auto
+    "table panel" 1fr
+    / var(--hoop-size) 23rem;
+  gap: 1rem 2.5rem;
+  justify-content: center;
+  padding: 2rem 1rem;
+}
+
+header { grid-area: title }
+.table { grid-area: table }
+
+h1 { color: var(--gold); font-size: 1.95rem; font-weight: 400; line-height: 1.15 }
+header p { margin-top: 0.4rem; color: var(--muted-foreground) }
+
+@media (max-width: 52rem) {
+  main {
+    grid-template: "title" "table" "panel" / minmax(0, 38rem);
+    padding: 1rem 0.5rem 2rem;
+  }
+
+  header { padding-inline: 0.5rem; text-align: center }
+  h1 { font-size: 1.6rem }
+}

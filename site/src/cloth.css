@@ -1,0 +1,10 @@
+.materials { position: absolute; width: 0; height: 0 }
+
+.holes {
+  stroke: var(--hole);
+  stroke-width: 0.13;
+  stroke-linecap: round;
+  stroke-dasharray: 0 1;
+}
+
+.gold rect:first-child { stroke: #6b4608; stroke-width: 0.02 }

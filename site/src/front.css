@@ -1,0 +1,20 @@
+.front { --hole: #070b22 }
+
+.stitches { filter: drop-shadow(0.03px 0.06px 0.04px rgb(0 0 0 / 0.7)) }
+
+.silk { opacity: 0.42 }
+.silk-hatchling { --body: #2f9e6e; --wing: #e8843c; --belly: #e9d58a }
+.silk-serpent { --body: #1f93b0; --wing: #e56a7a; --belly: #bfe8dc }
+.silk-elder { --body: #8357b8; --wing: #d94f70; --belly: #d9bfe8 }
+.silk-wyvern { --body: #4a78d8; --wing: #35b5a0; --belly: #cfe0f5 }
+.silk-great { --body: #c02a3e; --wing: #e2762f; --belly: #eab872 }
+
+.body { fill: var(--body) }
+.tone-shade { fill: color-mix(in oklab, var(--body) 76%, black) }
+.tone-wing { fill: var(--wing) }
+.tone-fold { fill: color-mix(in oklab, var(--wing) 82%, black) }
+.tone-belly { fill: var(--belly) }
+.tone-horn { fill: #f3e8c6 }
+
+.eye path { fill: #ffe28a; stroke: #2a1a04; stroke-width: 0.04 }
+.eye ellipse { fill: #1b1004 }

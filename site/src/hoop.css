@@ -1,0 +1,43 @@
+.hoop { position: relative; aspect-ratio: 1 }
+
+/* A face is the wood, and its ::before is the brass screw that tightens it. */
+.face {
+  position: absolute;
+  inset: 0;
+  padding: 2.4%;
+  border-radius: 11%;
+  background:
+    repeating-linear-gradient(8deg, rgb(70 35 5 / 0.13) 0 1px, transparent 1px 6px),
+    linear-gradient(140deg, #cf9d62, #9c6837 45%, #b98249 70%, #84552b);
+  box-shadow:
+    inset 0 1px 2px rgb(255 235 200 / 0.6),
+    inset 0 -2px 4px rgb(40 18 0 / 0.6),
+    0 18px 40px rgb(0 0 0 / 0.5);
+}
+
+.face::before {
+  content: "";
+  position: absolute;
+  inset: -1.1% 44.5% auto;
+  height: 2.6%;
+  border-radius: 4px;
+  background: linear-gradient(#f7e3a0, #b98a2c 55%, #77530f);
+  box-shadow: 0 1px 3px rgb(0 0 0 / 0.6);
+}
+
+.cloth {
+  height: 100%;
+  border-radius: 9.2%;
+  background:
+    repeating-linear-gradient(0deg, var(--weave) 0 1px, transparent 1px 4px),
+    repeating-linear-gradient(90deg, var(--weave) 0 1px, transparent 1px 4px),
+    var(--dye);
+  box-shadow: inset 0 2px 10px rgb(0 0 0 / 0.5), 0 0 0 1px rgb(50 25 0 / 0.7);
+}
+
+.cloth > :global(svg) { display: block; width: 100%; height: 100% }
+
+.face-front {
+  --weave: rgb(255 255 255 / 0.03);
+  --dye: radial-gradient(circle at 38% 30%, #243270, #141b45 80%);
+}

@@ -1,0 +1,31 @@
+// Where things are drawn. One unit of a drawing is the gap between two holes.
+import math { tau }
+import ./grid { Hole }
+
+// The bare cloth round the outermost holes.
+const margin = 1.1
+
+pub data Point { x: F64, y: F64 }
+
+pub type Side = front | back
+
+// One side of a cloth that has `size` holes each way.
+pub data Face { size: Int, side: Side }
+
+pub fn Face.width(self) -> F64 { F64(@size - 1) + 2.0 * margin }
+
+pub fn Face.view_box(self) -> Text { "{-margin} {-margin} {@width()} {@width()}" }
+
+// The cloth turns over like a page, so the back is the front's mirror image.
+pub fn Face.place(self, hole: Hole) -> Point {
+  column = if @side == :back { @size - 1 - hole.column } else { hole.column }
+  Point { x: F64(column), y: F64(hole.row) }
+}
+
+pub fn Point.distance_to(self, other: Point) -> F64 { (other.x - @x).hypot(other.y - @y) }
+
+// An SVG transform that puts the origin at this point, with the x axis toward the other.
+pub fn Point.facing(self, other: Point) -> Text {
+  degrees = (other.y - @y).atan2(other.x - @x) * 360.0 / tau
+  "translate({@x} {@y}) rotate({degrees.to_fixed(2)})"
+}
