@@ -8,4 +8,5 @@
   --font-size: 15px;
 }
 
+html { background: #141010 }
 body { min-height: 100dvh; background: radial-gradient(circle at 35% 35%, #2a211d, #141010 75%) }

@@ -11,7 +11,8 @@ main {
 }
 
 header { grid-area: title }
-.table { grid-area: table }
+.table { grid-area: table; perspective: 160rem }
+.side { display: grid; grid-area: panel; gap: 1.1rem; align-content: start }
 
 h1 { color: var(--gold); font-size: 1.95rem; font-weight: 400; line-height: 1.15 }
 header p { margin-top: 0.4rem; color: var(--muted-foreground) }

@@ -1,5 +1,6 @@
 import ./cloth { Materials }
 import ./hoop { Hoop }
+import ./panel { Panel }
 
 view Page() {
   <main class="dark">
@@ -8,6 +9,7 @@ view Page() {
       <h1>"The Back of the Dragon"</h1>
       <p>"One gold thread sewed this dragon. Work out where it went behind the cloth."</p>
     </header>
-    <div class="table"><Hoop dragon={:hatchling}/></div>
+    <div class="table"><Hoop/></div>
+    <div class="side"><Panel/></div>
   </main>
 }

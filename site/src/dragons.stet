@@ -54,6 +54,10 @@ pub fn Dragon.lines(self) -> List<Text> {
 
 pub fn Dragon.stitches(self) -> List<Stitch> { @lines().flat_map(line => stitches_along(line)) }
 
+pub fn Dragon.outline(self) -> List<Hole> {
+  stitches_along(@lines()[0]).map(stitch => stitch.start)
+}
+
 // The front of the dragon, with no clues yet.
 pub fn Dragon.bare_puzzle(self) -> Puzzle { Puzzle { stitches: @stitches(), reach: @reach } }
 

@@ -24,7 +24,7 @@ pub view Front(dragon: Dragon) {
 }
 
 view Silk(dragon: Dragon) {
-  outline = dragon.lines()[0]
+  outline = Face { size: dragon.size, side: :front }.points(dragon.outline())
   eye = silks.eye(dragon)
 
   <g class="silk silk-{dragon.name}">

@@ -1,9 +1,17 @@
-.hoop { position: relative; aspect-ratio: 1 }
+.hoop {
+  position: relative;
+  aspect-ratio: 1;
+  transform-style: preserve-3d;
+  transition: transform 0.7s cubic-bezier(0.4, 0.1, 0.2, 1);
+}
+
+.turned { transform: rotateY(-180deg) }
 
 /* A face is the wood, and its ::before is the brass screw that tightens it. */
 .face {
   position: absolute;
   inset: 0;
+  backface-visibility: hidden;
   padding: 2.4%;
   border-radius: 11%;
   background:
@@ -38,6 +46,17 @@
 .cloth > :global(svg) { display: block; width: 100%; height: 100% }
 
 .face-front {
+  cursor: pointer;
   --weave: rgb(255 255 255 / 0.03);
   --dye: radial-gradient(circle at 38% 30%, #243270, #141b45 80%);
+}
+
+.face-back {
+  transform: rotateY(180deg);
+  --weave: rgb(120 90 40 / 0.05);
+  --dye: radial-gradient(circle at 60% 30%, #f6eedb, #eadec3 85%);
+}
+
+@media (prefers-reduced-motion: reduce) {
+  .hoop { transition: none }
 }

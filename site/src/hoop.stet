@@ -1,11 +1,15 @@
-// The wooden hoop that holds the cloth.
-import ./dragons { Dragon }
+// The wooden hoop that holds the cloth, and turns over.
+import ./back { Back }
 import ./front { Front }
+import ./game
 
-pub view Hoop(dragon: Dragon) {
-  <div class="hoop">
-    <div class="face face-front">
-      <div class="cloth"><Front dragon={dragon}/></div>
+pub view Hoop() {
+  <div class="hoop" class.turned={game.side == :back}>
+    <div class="face face-front" inert={game.side != :front} on.click={game.flip()}>
+      <div class="cloth"><Front dragon={game.dragon}/></div>
+    </div>
+    <div class="face face-back" inert={game.side != :back}>
+      <div class="cloth"><Back/></div>
     </div>
   </div>
 }

@@ -1,6 +1,6 @@
 // Where things are drawn. One unit of a drawing is the gap between two holes.
 import math { tau }
-import ./grid { Hole }
+import ./grid { Hole, Square }
 
 // The bare cloth round the outermost holes.
 const margin = 1.1
@@ -20,6 +20,16 @@ pub fn Face.view_box(self) -> Text { "{-margin} {-margin} {@width()} {@width()}"
 pub fn Face.place(self, hole: Hole) -> Point {
   column = if @side == :back { @size - 1 - hole.column } else { hole.column }
   Point { x: F64(column), y: F64(hole.row) }
+}
+
+// Points for an SVG polygon or polyline.
+pub fn Face.points(self, holes: [Hole]) -> Text {
+  holes.map(hole => "{@place(hole).x},{@place(hole).y}").join(" ")
+}
+
+pub fn Face.middle_of(self, square: Square) -> Point {
+  corner = @place(square.corner)
+  Point { x: corner.x + (if @side == :back { -0.5 } else { 0.5 }), y: corner.y + 0.5 }
 }
 
 pub fn Point.distance_to(self, other: Point) -> F64 { (other.x - @x).hypot(other.y - @y) }

@@ -58,3 +58,15 @@ pub fn Puzzle.verdict(self, thread: Thread, clue: Clue) -> Verdict {
     }
   }
 }
+
+// The holes that the thread goes through.
+pub fn Puzzle.holes(self) -> List<Hole> {
+  var holes = List<Hole>()
+  for stitch in @stitches {
+    for hole in [stitch.start, stitch.end] {
+      if not holes.has(hole) { holes.push(hole) }
+    }
+  }
+
+  holes
+}

@@ -59,6 +59,11 @@ pub fn Sewing.unpick(edit self, from: Int) {
   @thread.cut(from)
 }
 
+// Whether a visible stitch starts at this hole, and no hidden one has reached it yet.
+pub fn Sewing.has_free_start(self, hole: Hole) -> Bool {
+  @puzzle.stitch_starting_at(hole) is some(stitch) and not @thread.is_reached(stitch)
+}
+
 pub fn Sewing.broken_clues(self) -> List<Clue> {
   @puzzle.clues.filter(clue => @puzzle.verdict(@thread, clue) == :broken)
 }

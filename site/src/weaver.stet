@@ -30,8 +30,8 @@ fn is_tidy(puzzle: Puzzle, link: Link) -> Bool {
 }
 
 // Sews at random where there's least choice. It gives none at a dead end.
-fn random_route(take sewing: Sewing, take choices: List<Link>, edit rng: Rng) -> Sewing? {
-  rng.shuffle(edit choices)
+fn random_route(take sewing: Sewing, links: [Link], edit rng: Rng) -> Sewing? {
+  var choices = in_trial_order(sewing.puzzle, links, edit rng)
   while not sewing.thread.is_complete() {
     link = try choices.min_by(it => freedom(choices, it))
     sewing.sew(link) catch _ { return none }
@@ -39,6 +39,18 @@ fn random_route(take sewing: Sewing, take choices: List<Link>, edit rng: Rng) ->
   }
 
   sewing
+}
+
+// A hidden stitch that lies right behind a visible one is dull, so those tend to come later. Any
+// order has to stay possible, or a dragon that needs such a stitch would never be woven.
+fn in_trial_order(puzzle: Puzzle, links: [Link], edit rng: Rng) -> List<Link> {
+  var ranked = List<(Int, Link)>()
+  for link in links {
+    handicap = if puzzle.stitches.has(puzzle.hidden(link)) { 600 } else { 0 }
+    ranked.push((rng.below(1000) + handicap, link))
+  }
+
+  ranked.sorted_by(((rank, _)) => rank).map(((_, link)) => link)
 }
 
 // How many choices the link's tighter end has.

@@ -1,0 +1,19 @@
+.back {
+  --hole: #bba884;
+  --ink: #24306b;
+  --met: #22703f;
+  --broken: #c01f2f;
+  --linen: #eee3cb;
+  font-weight: 700;
+  text-anchor: middle;
+  user-select: none;
+}
+
+.back :global(text) { dominant-baseline: central }
+
+.rulers { fill: #7c6a4b; font-size: 0.26px; font-weight: 400 }
+
+.silhouette { fill: #8a6a2a; opacity: 0.09 }
+
+.shadow { fill: none; stroke: #b7a37c; stroke-width: 0.045; stroke-linecap: round; stroke-linejoin: round }
+.shadow line { stroke-dasharray: 0.12 0.11 }

@@ -1,0 +1,24 @@
+.is-open { --verdict: var(--ink) }
+.is-met { --verdict: var(--met) }
+.is-broken { --verdict: var(--broken) }
+
+.tint { fill: var(--verdict); fill-opacity: 0.13; stroke: var(--verdict); stroke-opacity: 0.3; stroke-width: 0.02 }
+.tint.is-broken { fill-opacity: 0.25; stroke-opacity: 1; stroke-width: 0.05 }
+
+.count {
+  fill: var(--verdict);
+  font-size: 0.46px;
+  paint-order: stroke;
+  stroke: var(--linen);
+  stroke-width: 0.11;
+  stroke-linejoin: round;
+}
+
+.eyelet { fill: #5d4a28 }
+.ring { fill: none; stroke: var(--ink); stroke-width: 0.05 }
+
+.length circle { fill: var(--verdict) }
+.length text { fill: white; font-size: 0.42px }
+.length.is-open text { fill: #2b1b00 }
+
+.hole .bead { fill: #f3c243; stroke: #8a5c0c; stroke-width: 0.035 }

@@ -1,0 +1,14 @@
+.work {
+  display: grid;
+  gap: 0.75rem;
+  padding: 1rem;
+  border: 1px solid rgb(236 199 101 / 0.2);
+  border-radius: 0.9rem;
+  background: rgb(255 240 210 / 0.04);
+}
+
+.tally { display: grid; grid-template-columns: 1fr auto auto; gap: 0.5rem 0.9rem; align-items: baseline }
+.tally h2 { font-size: 1.2rem; font-weight: 400 }
+.tally p { color: var(--muted-foreground); font-variant-numeric: tabular-nums; white-space: nowrap }
+.tally strong { color: var(--gold); font-size: 1.15em }
+.tally progress { grid-column: 1 / -1; width: 100%; height: 4px }
