@@ -7,6 +7,7 @@
   font-weight: 700;
   text-anchor: middle;
   user-select: none;
+  touch-action: pinch-zoom;
 }
 
 .back :global(text) { dominant-baseline: central }

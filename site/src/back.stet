@@ -2,36 +2,47 @@
 import ./cloth { Holes }
 import ./game
 import ./grid { Hole, column_name }
-import ./layout { Face }
 import ./marks { HoleMark, SquareCount, SquareTint }
+import ./pointer
+import ./threads { HiddenStitches, ThreadOnNeedle }
 
 pub view Back() {
-  live face = Face { size: game.dragon.size, side: :back }
-
-  <svg class="back" viewBox={@face.view_box()} role="group" aria-label="The back of the cloth">
-    <Rulers face={@face}/>
-    <polygon class="silhouette" points={@face.points(game.dragon.outline())}/>
-    for at, clue in game.sewing.puzzle.clues key at { <SquareTint face={@face} clue={clue}/> }
-    <Holes face={@face}/>
-    <Shadows face={@face}/>
-    for at, clue in game.sewing.puzzle.clues key at { <SquareCount face={@face} clue={clue}/> }
-    for hole in game.sewing.puzzle.holes() key hole.name() { <HoleMark face={@face} hole={hole}/> }
+  <svg
+    class="back"
+    viewBox={game.back.view_box()}
+    role="group"
+    aria-label="The back of the cloth"
+    on.pointerdown={pointer.down(event)}
+    on.pointermove={pointer.move(event)}
+    on.pointerup={pointer.up(event)}
+    on.pointerleave={pointer.leave()}
+    on.pointercancel={pointer.cancel()}
+  >
+    <Rulers/>
+    <polygon class="silhouette" points={game.back.points(game.dragon.outline())}/>
+    for at, clue in game.sewing.puzzle.clues key at { <SquareTint clue={clue}/> }
+    <Holes face={game.back}/>
+    <Shadows/>
+    <HiddenStitches/>
+    for at, clue in game.sewing.puzzle.clues key at { <SquareCount clue={clue}/> }
+    <ThreadOnNeedle/>
+    for hole in game.sewing.puzzle.holes() key hole.name() { <HoleMark hole={hole}/> }
   </svg>
 }
 
-view Rulers(face: Face) {
+view Rulers() {
   <g class="rulers" aria-hidden="true">
-    for at in 0..face.size {
-      <text x={face.place(Hole { column: at, row: 0 }).x} y="-0.7">{column_name(at)}</text>
+    for at in 0..game.back.size {
+      <text x={game.back.place(Hole { column: at, row: 0 }).x} y="-0.7">{column_name(at)}</text>
       <text x="-0.74" y={at}>"{at + 1}"</text>
     }
   </g>
 }
 
 // The visible stitches show faintly through the cloth, each with an arrow for its direction.
-view Shadows(face: Face) {
+view Shadows() {
   for at, stitch in game.sewing.puzzle.stitches key at {
-    (from, to) = (face.place(stitch.start), face.place(stitch.end))
+    (from, to) = (game.back.place(stitch.start), game.back.place(stitch.end))
     length = from.distance_to(to)
     <g class="shadow" transform={from.facing(to)}>
       <line x2={length}/>

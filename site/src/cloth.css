@@ -8,3 +8,5 @@
 }
 
 .gold rect:first-child { stroke: #6b4608; stroke-width: 0.02 }
+
+.needle { fill: #e8edf2; fill-rule: evenodd; stroke: #49525e; stroke-width: 0.02 }

@@ -64,3 +64,11 @@ pub view Gold(from: Point, to: Point, thickness: F64) {
     />
   </g>
 }
+
+pub view Needle(tip: Point) {
+  <path
+    class="needle"
+    transform="translate({tip.x} {tip.y}) rotate(-55)"
+    d="M0 0L0.4 -0.04L1.3 -0.065a0.065 0.065 0 0 1 0 0.13L0.4 0.04zM1.05 0l0.2 0.03v-0.06z"
+  />
+}

@@ -27,12 +27,28 @@ pub fn Face.points(self, holes: [Hole]) -> Text {
   holes.map(hole => "{@place(hole).x},{@place(hole).y}").join(" ")
 }
 
+// The point that's these fractions of the way across and down the drawing.
+pub fn Face.point_at(self, across: F64, down: F64) -> Point {
+  Point { x: across * @width() - margin, y: down * @width() - margin }
+}
+
 pub fn Face.middle_of(self, square: Square) -> Point {
   corner = @place(square.corner)
   Point { x: corner.x + (if @side == :back { -0.5 } else { 0.5 }), y: corner.y + 0.5 }
 }
 
 pub fn Point.distance_to(self, other: Point) -> F64 { (other.x - @x).hypot(other.y - @y) }
+
+pub fn Point.part_way_to(self, other: Point, fraction: F64) -> Point {
+  Point { x: @x + (other.x - @x) * fraction, y: @y + (other.y - @y) * fraction }
+}
+
+// The distance to the nearest point of the line between two others, which have to differ.
+pub fn Point.distance_to_line(self, from: Point, to: Point) -> F64 {
+  (across, down) = (to.x - from.x, to.y - from.y)
+  fraction = ((@x - from.x) * across + (@y - from.y) * down) / (across * across + down * down)
+  @distance_to(from.part_way_to(to, fraction.clamp(0.0, 1.0)))
+}
 
 // An SVG transform that puts the origin at this point, with the x axis toward the other.
 pub fn Point.facing(self, other: Point) -> Text {

@@ -14,6 +14,7 @@
   stroke-linejoin: round;
 }
 
+.hole { cursor: pointer }
 .eyelet { fill: #5d4a28 }
 .ring { fill: none; stroke: var(--ink); stroke-width: 0.05 }
 

@@ -1,13 +1,12 @@
 // The marks on the back: the clues, and the loose ends and free starts that are left to join.
 import ./game
-import ./grid { Hole, Square }
-import ./layout { Face, Point }
+import ./grid { Hole }
 import ./puzzle { Clue, Verdict }
 import ./words
 
-pub view SquareTint(face: Face, clue: Clue) {
+pub view SquareTint(clue: Clue) {
   :crossings(square, _) = clue else return
-  middle = face.middle_of(square)
+  middle = game.back.middle_of(square)
 
   <rect
     class="tint is-{verdict_on(clue).name}"
@@ -19,9 +18,9 @@ pub view SquareTint(face: Face, clue: Clue) {
 }
 
 // This is apart from its tint so that the threads can pass between the two.
-pub view SquareCount(face: Face, clue: Clue) {
+pub view SquareCount(clue: Clue) {
   :crossings(square, count) = clue else return
-  middle = face.middle_of(square)
+  middle = game.back.middle_of(square)
 
   <text
     class="count is-{verdict_on(clue).name}"
@@ -34,8 +33,8 @@ pub view SquareCount(face: Face, clue: Clue) {
   </text>
 }
 
-pub view HoleMark(face: Face, hole: Hole) {
-  place = face.place(hole)
+pub view HoleMark(hole: Hole) {
+  place = game.back.place(hole)
 
   <g
     id="hole-{hole.name()}"

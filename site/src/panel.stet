@@ -1,10 +1,12 @@
 // The controls beside the hoop.
 import icons { Icon }
 import ./game
+import ./status { Status }
 
 pub view Panel() {
   <section class="work" aria-label="This puzzle">
     <Tally/>
+    <Status/>
     <button class="flip" class.primary={game.side == :front} on.click={game.flip()}>
       <Icon name={icons.refresh_cw}/>
       if game.side == :front { "Flip to the back" } else { "Flip to the front" }

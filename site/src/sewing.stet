@@ -20,6 +20,19 @@ pub fn Sewing.new(take puzzle: Puzzle) -> Sewing {
   Sewing { puzzle, thread }
 }
 
+// The links may have come from storage, so any that break a rule are left out.
+pub fn Sewing.restored(take puzzle: Puzzle, links: [Link]) -> Sewing {
+  count = puzzle.stitches.size
+  var sewing = Sewing(puzzle)
+  for link in links {
+    if 0 <= link.from < count and 0 <= link.to < count {
+      sewing.sew(link) catch _ { continue }
+    }
+  }
+
+  sewing
+}
+
 // Sews a hidden stitch, in place of any that left the same hole.
 pub fn Sewing.sew(edit self, link: Link) {
   require 0 <= link.from < @thread.next.size and 0 <= link.to < @thread.next.size

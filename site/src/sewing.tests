@@ -56,3 +56,12 @@ test "the finished thread goes front, back, front, back" {
   names = sewn(box(3), backward).passes().map(pass => pass.stitch.end.name())
   expect names == ["C1", "A2", "A1", "C2", "A2", "C1", "C2", "A1"]
 }
+
+test "restoring a sewing's links gives the same sewing" {
+  sewing = sewn(box(3), backward)
+  expect Sewing.restored(box(3), sewing.thread.links()) == sewing
+}
+
+test "any links at all can be restored, and only they are sewn" (links: List<Link>) {
+  expect Sewing.restored(box(3), links).thread.links().all(link => links.has(link))
+}

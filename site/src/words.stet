@@ -1,6 +1,58 @@
 // What the page says about the cloth.
 import ./grid { Hole, Square }
-import ./sewing { Sewing }
+import ./needle { Notice }
+import ./puzzle { Clue, Puzzle }
+import ./sewing { Refusal, Sewing }
+import ./thread { Link }
+
+pub fn progress(sewing: Sewing) -> Text {
+  if sewing.broken_clues().first() is some(clue) { return broken_clue(sewing, clue) }
+  if sewing.thread.links().is_empty() {
+    return "Drag from a gold bead to a ring at another hole, or tap one and then the other."
+  }
+
+  "Join each bead to a ring. Tap a stitch to unpick it."
+}
+
+fn broken_clue(sewing: Sewing, clue: Clue) -> Text {
+  match clue {
+    :length(from, steps) => "The stitch from {end_name(sewing.puzzle, from)} should be {steps.with_noun("step", "steps")} long."
+    :crossings(square, count) => {
+      wanted = count.with_noun("thread", "threads")
+      found = sewing.puzzle.crossings(sewing.thread, square)
+      "The square {square_name(square)} should have {wanted} across it, but has {found}."
+    }
+  }
+}
+
+pub fn holding(puzzle: Puzzle, stitch: Int) -> Text {
+  distance = match puzzle.given_length(stitch) {
+    some(steps) => "exactly {steps.with_noun("step", "steps")}"
+    none => "up to {puzzle.reach} steps"
+  }
+
+  "The needle is at {end_name(puzzle, stitch)}. Choose a ring {distance} away, counting across and then up or down."
+}
+
+pub fn notice(puzzle: Puzzle, what: Notice) -> Text {
+  match what {
+    :no_bead(hole) => "No stitch ends at {hole.name()}. Start from a gold bead."
+    :no_ring(hole) => "No stitch starts at {hole.name()}. Take the thread to a ring."
+    :refused(link, refusal) => why_refused(puzzle, link, refusal)
+  }
+}
+
+fn why_refused(puzzle: Puzzle, link: Link, refusal: Refusal) -> Text {
+  target = puzzle.hidden(link).end.name()
+  match refusal {
+    :same_hole => "The thread can't come up through the hole that it just went down."
+    :too_far(steps) => "{target} is {steps} steps away, and the reach is only {puzzle.reach}."
+    :taken => "Another thread already comes up at {target}. Unpick that one first."
+    :early_loop(stitches) => "That would close a loop too early, round only {stitches.size} of the {puzzle.stitches.size} visible stitches."
+  }
+}
+
+fn end_name(puzzle: Puzzle, stitch: Int) -> Text { puzzle.stitches[stitch].end.name() }
 
 pub fn hole_label(sewing: Sewing, hole: Hole) -> Text {
   var parts: List<Text> = [hole.name()]

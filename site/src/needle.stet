@@ -1,0 +1,40 @@
+// The needle: which loose end it holds, and what became of the last thing that it tried.
+import ./game
+import ./grid { Hole }
+import ./sewing { Refusal }
+import ./thread { Link }
+
+pub type Notice = no_bead(Hole) | no_ring(Hole) | refused(link: Link, refusal: Refusal)
+
+// This is the visible stitch whose end is on the needle.
+pub var held: Int? = none
+pub var notice: Notice? = none
+
+pub fn put_down() {
+  @held = none
+  @notice = none
+}
+
+pub fn pick_up(hole: Hole) {
+  @held = game.sewing.puzzle.stitch_ending_at(hole)
+  @notice = if @held is none { Notice.no_bead(hole) } else { none }
+}
+
+// Sews from the end that's held to this hole. Going back to its own hole just lets go of it.
+pub fn push_through(hole: Hole) {
+  from = @held else return
+  put_down()
+  if game.sewing.puzzle.stitches[from].end == hole { return }
+
+  to = game.sewing.puzzle.stitch_starting_at(hole) else {
+    @notice = Notice.no_ring(hole)
+    return
+  }
+
+  link = Link { from, to }
+  game.sew(link) catch refusal { @notice = Notice.refused(link, refusal) }
+}
+
+pub fn tap(hole: Hole) {
+  if @held is none { pick_up(hole) } else { push_through(hole) }
+}

@@ -1,0 +1,52 @@
+// Steps that the page tests share. They play the hatchling's first puzzle unless they say
+// otherwise.
+import test_tabs { BrowserTab, css, open_tab, wait }
+
+// Its hidden stitches, from the hole where each goes down to the one where it comes up.
+pub const answer: List<Text> = [
+  "C2 C4", "F1 F3", "E3 E5", "E5 H4", "F3 F6", "I2 F1", "H4 G7", "I5 I2", "F6 G9",
+  "G7 I7", "I7 I5", "G9 D9", "D9 B7", "B7 A4", "C4 A3", "A4 C2", "A3 E3",
+]
+
+pub fn open_back() -> BrowserTab {
+  tab = open_tab("/")
+  tab.click("Flip to the back")
+  wait(1s)
+  tab
+}
+
+// Column A is at the right on the back, and the hatchling has nine.
+pub fn place_of(hole: Str) -> (F64, F64) {
+  (F64(8 - (Int(hole[0]) - 65)), F64((hole[1..].to_int() else panic("{hole} has no row")) - 1))
+}
+
+pub fn point_to(tab: BrowserTab, hole: Str) {
+  (x, y) = place_of(hole)
+  tab.point_at(css(".back"), x, y)
+}
+
+pub fn click_at(tab: BrowserTab, x: F64, y: F64) {
+  tab.point_at(css(".back"), x, y)
+  tab.pointer_down()
+  tab.pointer_up()
+}
+
+pub fn click_hole(tab: BrowserTab, hole: Str) {
+  (x, y) = place_of(hole)
+  click_at(tab, x, y)
+}
+
+pub fn drag(tab: BrowserTab, from: Str, to: Str) {
+  point_to(tab, from)
+  tab.pointer_down()
+  point_to(tab, to)
+  tab.pointer_up()
+}
+
+pub fn status(tab: BrowserTab) -> Text { tab.texts(css(".note p")).join(" ") }
+
+pub fn label_of(tab: BrowserTab, hole: Str) -> Text {
+  tab.attribute(css("#hole-{hole}"), "aria-label") else panic("{hole} has no label")
+}
+
+pub fn sewn_count(tab: BrowserTab) -> Int { tab.count(css(".back .sewn")) }

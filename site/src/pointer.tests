@@ -1,0 +1,97 @@
+import test_tabs { css, open_blank_tab, wait }
+import ./playing { click_at, click_hole, drag, label_of, open_back, point_to, sewn_count, status }
+
+with test_tabs
+
+test "a drag sews a stitch, which uses up its bead and its ring" {
+  tab = open_back()
+  drag(tab, "B7", "A4")
+  expect tab.attribute(css(".sewn .gold"), "transform") == "translate(7 6) rotate(-71.57)"
+  expect tab.attribute(css(".sewn .arrowhead"), "transform") == "translate(8 3) rotate(108.43)"
+  expect (tab.count(css("#hole-B7 .bead")), tab.count(css("#hole-B7 .ring"))) == (0, 1)
+  expect (tab.count(css("#hole-A4 .bead")), tab.count(css("#hole-A4 .ring"))) == (1, 0)
+  expect tab.texts(css(".tally p")) == ["Reach 4", "Sewn 1 of 17"]
+}
+
+test "two clicks sew one too, and a click on the thread unpicks it" {
+  tab = open_back()
+  click_hole(tab, "F3")
+  expect status(tab).starts_with("The needle is at F3. Choose a ring up to 4 steps away")
+  click_hole(tab, "F6")
+  expect label_of(tab, "F3") == "F3, sewn to F6, ring, front stitch to I2"
+  click_at(tab, 3.1, 3.5)
+  expect sewn_count(tab) == 0
+}
+
+test "a stitch can be moved, or picked up and unpicked" {
+  tab = open_back()
+  drag(tab, "F3", "F6")
+  drag(tab, "F3", "H4")
+  expect sewn_count(tab) == 1 and label_of(tab, "F3").contains("sewn to H4")
+  click_hole(tab, "F3")
+  tab.click("Unpick it")
+  expect sewn_count(tab) == 0
+}
+
+test "a stitch that's too long, or goes to a ring that's taken, is refused with the reason" {
+  tab = open_back()
+  drag(tab, "F3", "G7")
+  expect status(tab) == "G7 is 5 steps away, and the reach is only 4."
+  drag(tab, "F3", "F6")
+  drag(tab, "G7", "F6")
+  expect status(tab) == "Another thread already comes up at F6. Unpick that one first."
+  expect sewn_count(tab) == 1
+}
+
+test "letting go over bare cloth, or back at the same hole, changes nothing" {
+  tab = open_back()
+  drag(tab, "F3", "F6")
+  drag(tab, "F3", "D6")
+  click_hole(tab, "F3")
+  click_hole(tab, "F3")
+  expect sewn_count(tab) == 1 and label_of(tab, "F3").contains("sewn to F6")
+  expect status(tab).starts_with("Join each bead")
+}
+
+test "a drag starts afresh, even while another end is held" {
+  tab = open_back()
+  click_hole(tab, "F3")
+  drag(tab, "F6", "G9")
+  expect sewn_count(tab) == 1 and label_of(tab, "F6").contains("sewn to G9")
+}
+
+test "the thread follows the pointer, and snaps to a hole that's near" {
+  tab = open_back()
+  point_to(tab, "F3")
+  tab.pointer_down()
+  tab.point_at(css(".back"), 3.3, 5.3)
+  expect tab.attribute(css(".trailing .gold"), "transform") == "translate(3 2) rotate(90.00)"
+  tab.pointer_up()
+  expect tab.count(css(".trailing")) == 0 and sewn_count(tab) == 1
+}
+
+test "a finger sews, but not if it's interrupted or a second one joins it" {
+  tab = open_blank_tab()
+  tab.add_touch_screen()
+  tab.visit("/")
+  tab.tap("Flip to the back")
+  wait(1s)
+  back = css(".back")
+
+  tab.finger_down(back, 3.0, 2.0)
+  tab.finger_move(back, 3.0, 5.0)
+  tab.cancel_touch()
+  expect sewn_count(tab) == 0 and status(tab).starts_with("Drag from")
+
+  tab.finger_down(back, 3.0, 2.0)
+  tab.finger_move(back, 3.0, 5.0)
+  tab.finger_down(back, 6.0, 6.0, finger: 2)
+  tab.finger_up()
+  tab.finger_up(finger: 2)
+  expect sewn_count(tab) == 0
+
+  tab.finger_down(back, 3.0, 2.0)
+  tab.finger_move(back, 3.0, 5.0)
+  tab.finger_up()
+  expect sewn_count(tab) == 1
+}

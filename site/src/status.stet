@@ -1,0 +1,23 @@
+// The line that tells the player what just happened, or what to do next.
+import ./game
+import ./needle
+import ./words
+
+pub view Status() {
+  <div class="note" class.warns={needle.notice is not none}>
+    <p role="status">{message()}</p>
+    if needle.held is some(held) and game.sewing.thread.next[held] is not none {
+      <button class="small" on.click={game.unpick(held)}>"Unpick it"</button>
+    }
+  </div>
+}
+
+fn message() -> Text {
+  if game.side == :front {
+    return "You can see half of the thread. The other half is on the back."
+  }
+
+  if needle.notice is some(notice) { return words.notice(game.sewing.puzzle, notice) }
+  if needle.held is some(held) { return words.holding(game.sewing.puzzle, held) }
+  words.progress(game.sewing)
+}
