@@ -1,4 +1,5 @@
 // The back of the cloth, where the puzzle is played.
+import ./chalk { EarlyLoop, Reach, Strand }
 import ./cloth { Holes }
 import ./game
 import ./grid { Hole, column_name }
@@ -22,9 +23,12 @@ pub view Back() {
     <polygon class="silhouette" points={game.back.points(game.dragon.outline())}/>
     for at, clue in game.sewing.puzzle.clues key at { <SquareTint clue={clue}/> }
     <Holes face={game.back}/>
+    <Reach/>
+    <Strand/>
     <Shadows/>
     <HiddenStitches/>
     for at, clue in game.sewing.puzzle.clues key at { <SquareCount clue={clue}/> }
+    <EarlyLoop/>
     <ThreadOnNeedle/>
     for hole in game.sewing.puzzle.holes() key hole.name() { <HoleMark hole={hole}/> }
   </svg>

@@ -35,6 +35,7 @@
 
 .cloth {
   height: 100%;
+  overflow: hidden;
   border-radius: 9.2%;
   background:
     repeating-linear-gradient(0deg, var(--weave) 0 1px, transparent 1px 4px),

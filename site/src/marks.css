@@ -23,3 +23,6 @@
 .length.is-open text { fill: #2b1b00 }
 
 .hole .bead { fill: #f3c243; stroke: #8a5c0c; stroke-width: 0.035 }
+
+.offered .ring { fill: var(--chalk); fill-opacity: 0.2; stroke: var(--chalk); stroke-width: 0.1 }
+.held .bead { fill: #ffe9a6; stroke: #d9620a; stroke-width: 0.09 }

@@ -1,6 +1,7 @@
 // The marks on the back: the clues, and the loose ends and free starts that are left to join.
 import ./game
 import ./grid { Hole }
+import ./needle
 import ./puzzle { Clue, Verdict }
 import ./words
 
@@ -39,6 +40,8 @@ pub view HoleMark(hole: Hole) {
   <g
     id="hole-{hole.name()}"
     class="hole"
+    class.held={needle.is_at(hole)}
+    class.offered={needle.can_reach(hole)}
     transform="translate({place.x} {place.y})"
     role="img"
     aria-label={words.hole_label(game.sewing, hole)}

@@ -38,3 +38,16 @@ pub fn push_through(hole: Hole) {
 pub fn tap(hole: Hole) {
   if @held is none { pick_up(hole) } else { push_through(hole) }
 }
+
+pub fn is_at(hole: Hole) -> Bool {
+  @held is some(stitch) and game.sewing.puzzle.stitches[stitch].end == hole
+}
+
+// Whether this hole is the right distance from the needle. The other clues are left to the player.
+pub fn can_reach(hole: Hole) -> Bool {
+  from = @held else return false
+  puzzle = game.sewing.puzzle
+  link = Link { from, to: puzzle.stitch_starting_at(hole) else return false }
+  steps = puzzle.hidden(link).length()
+  puzzle.can_reach(link) and (puzzle.given_length(from) else steps) == steps
+}

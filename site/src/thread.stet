@@ -59,6 +59,14 @@ pub fn Thread.onward_from(self, first: Int) -> List<Int> {
   stitches
 }
 
+// The stitches that the thread sews on its way to `last`, with that one at the end.
+pub fn Thread.leading_to(self, last: Int) -> List<Int> {
+  var stitches: List<Int> = [last]
+  while stitches.size < @next.size { stitches.insert(0, @next.find(some(stitches[0])) else break) }
+
+  stitches
+}
+
 // The loop that a link from a loose end would close, if that would leave some stitches out.
 pub fn Thread.early_loop(self, link: Link) -> List<Int>? {
   require 0 <= link.from < @next.size and 0 <= link.to < @next.size and @next[link.from] is none

@@ -26,4 +26,5 @@ test "cutting a link frees both of its ends" {
   thread.cut(1)
   expect not thread.is_complete() and not thread.is_reached(2)
   expect thread.onward_from(2) == [2, 0, 1]
+  expect thread.leading_to(0) == [2, 0]
 }

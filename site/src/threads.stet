@@ -2,6 +2,7 @@
 import ./aim
 import ./cloth { Gold, Needle }
 import ./game
+import ./grid { Hole, Stitch }
 import ./layout { Point }
 import ./needle
 import ./pointer
@@ -27,14 +28,28 @@ view Arrowhead(from: Point, to: Point) {
 pub view ThreadOnNeedle() {
   held = needle.held else return
   pointed = pointer.position else return
-  from = game.back.place(game.sewing.puzzle.stitches[held].end)
-  to = aim.hole_near(game.sewing, game.back, pointed).map(hole => game.back.place(hole))
-    else pointed
+  start = game.sewing.puzzle.stitches[held].end
+  target = aim.hole_near(game.sewing, game.back, pointed)
 
-  if to == from { return }
+  if target == start { return }
+
+  tip = target.map(hole => game.back.place(hole)) else pointed
 
   <g class="trailing">
-    <Gold from={from} to={to} thickness={thickness}/>
-    <Needle tip={to}/>
+    <Gold from={game.back.place(start)} to={tip} thickness={thickness}/>
+    <Needle tip={tip}/>
+    if target is some(end) { <StepCount stitch={Stitch { start, end }}/> }
+  </g>
+}
+
+// Shows how a length is counted: across, and then up or down.
+view StepCount(stitch: Stitch) {
+  turn = Hole { column: stitch.end.column, row: stitch.start.row }
+  end = game.back.place(stitch.end)
+  beyond = if stitch.end.row > stitch.start.row { 0.66 } else { -0.66 }
+
+  <g class="steps" class.too-far={stitch.length() > game.sewing.puzzle.reach}>
+    <polyline points={game.back.points([stitch.start, turn, stitch.end])}/>
+    <text x={end.x} y={end.y + beyond}>{stitch.length().with_noun("step", "steps")}</text>
   </g>
 }

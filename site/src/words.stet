@@ -48,7 +48,9 @@ fn why_refused(puzzle: Puzzle, link: Link, refusal: Refusal) -> Text {
     :same_hole => "The thread can't come up through the hole that it just went down."
     :too_far(steps) => "{target} is {steps} steps away, and the reach is only {puzzle.reach}."
     :taken => "Another thread already comes up at {target}. Unpick that one first."
-    :early_loop(stitches) => "That would close a loop too early, round only {stitches.size} of the {puzzle.stitches.size} visible stitches."
+    :early_loop([_]) =>
+      "That would close a loop too early: the stitch would only lead back to itself."
+    :early_loop(stitches) => "That would close a loop too early. The loop in red has only {stitches.size} of the {puzzle.stitches.size} visible stitches."
   }
 }
 

@@ -1,0 +1,18 @@
+polyline { fill: none; stroke-linecap: round }
+
+.diamond { fill: var(--chalk); fill-opacity: 0.08; stroke: var(--chalk); stroke-opacity: 0.45; stroke-width: 0.03 }
+.diamond.exact { fill: none; stroke-opacity: 0.25; stroke-width: 0.22; stroke-linejoin: round }
+
+.strand { opacity: 0.4; stroke: #e58a1f; stroke-width: 0.3 }
+.strand .in-front { stroke-width: 0.16 }
+
+.loop { stroke: var(--broken); stroke-width: 0.13; pointer-events: none }
+.loop .veil { fill: var(--linen); opacity: 0.62; stroke: none }
+.loop .in-front { stroke-width: 0.1; stroke-dasharray: 0.1 0.2 }
+.loop .closing { stroke-width: 0.19; animation: throb 0.45s 6 alternate }
+
+@keyframes throb { to { opacity: 0.25 } }
+
+@media (prefers-reduced-motion: reduce) {
+  .loop .closing { animation: none }
+}
