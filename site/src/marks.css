@@ -14,7 +14,9 @@
   stroke-linejoin: round;
 }
 
-.hole { cursor: pointer }
+.hole { cursor: pointer; outline: none }
+.cursor { fill: transparent }
+.hole:focus-visible .cursor { stroke: #111; stroke-width: 0.07; stroke-dasharray: 0.16 0.1 }
 .eyelet { fill: #5d4a28 }
 .ring { fill: none; stroke: var(--ink); stroke-width: 0.05 }
 

@@ -1,6 +1,7 @@
 // The marks on the back: the clues, and the loose ends and free starts that are left to join.
 import ./game
 import ./grid { Hole }
+import ./keyboard
 import ./needle
 import ./puzzle { Clue, Verdict }
 import ./words
@@ -43,9 +44,13 @@ pub view HoleMark(hole: Hole) {
     class.held={needle.is_at(hole)}
     class.offered={needle.can_reach(hole)}
     transform="translate({place.x} {place.y})"
-    role="img"
+    role="button"
     aria-label={words.hole_label(game.sewing, hole)}
+    tabindex={if hole == keyboard.tab_stop { 0 } else { -1 }}
+    on.focus={keyboard.focus_came_to(hole)}
+    on.keydown={keyboard.press_at(hole, event)}
   >
+    <circle class="cursor" r="0.5"/>
     <circle class="eyelet" r="0.1"/>
     if game.sewing.has_free_start(hole) { <circle class="ring" r="0.36"/> }
     if game.sewing.puzzle.stitch_ending_at(hole) is some(stitch) { <End stitch={stitch}/> }

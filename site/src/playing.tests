@@ -43,6 +43,13 @@ pub fn drag(tab: BrowserTab, from: Str, to: Str) {
   tab.pointer_up()
 }
 
+// Sews by the keyboard, which needs no real browser. Each stitch is written as in `answer`.
+pub fn sew(tab: BrowserTab, stitches: [Text]) {
+  for stitch in stitches {
+    for hole in stitch.words() { tab.press_in(css("#hole-{hole}"), "enter") }
+  }
+}
+
 pub fn status(tab: BrowserTab) -> Text { tab.texts(css(".note p")).join(" ") }
 
 pub fn label_of(tab: BrowserTab, hole: Str) -> Text {

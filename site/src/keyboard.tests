@@ -1,0 +1,41 @@
+import test_tabs { css }
+import ./playing { label_of, open_back, sew, sewn_count, status }
+
+with test_tabs
+
+test "the arrows, Enter and Delete sew and unpick" {
+  tab = open_back()
+  tab.press_in(css("#hole-F1"), "enter")
+  tab.press("down")
+  tab.press("space")
+  expect label_of(tab, "F1").starts_with("F1, sewn to F3")
+  tab.press("up")
+  tab.press("delete")
+  expect sewn_count(tab) == 0
+}
+
+test "right is right as the back is seen, and Tab comes back to the same hole" {
+  tab = open_back()
+  tab.press_in(css("#hole-F3"), "right")
+  expect tab.is_focused(css("#hole-E3"))
+  expect tab.count(css(`.hole[tabindex="0"]`)) == 1
+  expect tab.attribute(css("#hole-E3"), "tabindex") == "0"
+}
+
+test "holding Enter down doesn't let go of the end again" {
+  tab = open_back()
+  tab.focus(css("#hole-F1"))
+  tab.key_down("enter")
+  tab.key_repeat("enter")
+  tab.key_up("enter")
+  expect status(tab).starts_with("The needle is at F1.")
+}
+
+test "flipping the cloth puts the needle down" {
+  tab = open_back()
+  sew(tab, ["F1"])
+  tab.click("Flip to the front")
+  tab.click("Flip to the back")
+  sew(tab, ["F3"])
+  expect sewn_count(tab) == 0 and status(tab).starts_with("The needle is at F3.")
+}
