@@ -1,6 +1,8 @@
+import widgets/dialog
 import ./cloth { Materials }
 import ./hoop { Hoop }
 import ./panel { Panel }
+import ./shelf { Shelf }
 
 view Page() {
   <main class="dark">
@@ -10,6 +12,7 @@ view Page() {
       <p>"One gold thread sewed this dragon. Work out where it went behind the cloth."</p>
     </header>
     <div class="table"><Hoop/></div>
-    <div class="side"><Panel/></div>
+    <div class="side"><Panel/><Shelf/></div>
+    <dialog.ConfirmDialog/>
   </main>
 }

@@ -2,7 +2,10 @@
 
 .stitches { filter: drop-shadow(0.03px 0.06px 0.04px rgb(0 0 0 / 0.7)) }
 
+.miniature polyline { fill: none; stroke: var(--gold); stroke-width: 1.2px; vector-effect: non-scaling-stroke }
+
 .silk { opacity: 0.42 }
+.awake .silk { opacity: 1 }
 .silk-hatchling { --body: #2f9e6e; --wing: #e8843c; --belly: #e9d58a }
 .silk-serpent { --body: #1f93b0; --wing: #e56a7a; --belly: #bfe8dc }
 .silk-elder { --body: #8357b8; --wing: #d94f70; --belly: #d9bfe8 }

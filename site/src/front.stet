@@ -23,6 +23,15 @@ pub view Front(dragon: Dragon) {
   </svg>
 }
 
+pub view Miniature(dragon: Dragon, is_awake: Bool) {
+  face = Face { size: dragon.size, side: :front }
+
+  <svg class="miniature" class.awake={is_awake} viewBox={face.view_box()} aria-hidden="true">
+    <Silk dragon={dragon}/>
+    for line in dragon.lines() { <polyline points={line}/> }
+  </svg>
+}
+
 view Silk(dragon: Dragon) {
   outline = Face { size: dragon.size, side: :front }.points(dragon.outline())
   eye = silks.eye(dragon)

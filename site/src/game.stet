@@ -1,22 +1,49 @@
 // The puzzle that's in the hoop, and what has been sewn in it.
+import storage
 import ./dragons { Dragon }
 import ./layout { Face, Side }
 import ./needle
+import ./progress { Progress, Work }
 import ./sewing { Sewing }
 import ./thread { Link }
 import ./weaver { weave }
 
-pub var dragon = Dragon.hatchling
-pub var side = Side.front
-var links: List<Link> = []
+live saved = storage.slot("progress", Progress {}, on.outside_change: needle.put_down())
+live last_dragon = storage.slot<Text>("dragon", "")
 
-live answer = weave(@dragon, 1)
-pub live sewing = Sewing.restored(@answer.puzzle, @links)
+pub var dragon = Dragon.from_name(@last_dragon.value) else Dragon.hatchling
+pub var side = Side.front
+
+live work = @saved.value.work_on(@dragon)
+
+// Weaving is slow, so it follows just the number, and not all of the work.
+pub live number: Int = @work.number
+live answer = weave(@dragon, @number)
+pub live sewing = Sewing.restored(@answer.puzzle, @work.links)
 pub live back = Face { size: @dragon.size, side: :back }
 
-pub fn flip() {
+pub fn was_ever_solved(which: Dragon) -> Bool { @saved.value.work_on(which).was_ever_solved }
+
+pub fn show(wanted: Side) {
   needle.put_down()
-  @side = if @side == :front { :back } else { :front }
+  @side = wanted
+}
+
+pub fn flip() {
+  show(if @side == :front { :back } else { :front })
+}
+
+pub fn choose(chosen: Dragon) {
+  if chosen == @dragon { return }
+  show(:front)
+  @dragon = chosen
+  @last_dragon.set(chosen.name)
+}
+
+// Hides a different thread behind the same dragon.
+pub fn next_puzzle() {
+  save(Work { ..@work, number: @number + 1, links: [] })
+  show(:back)
 }
 
 // Fails with a Refusal if the stitch would break a rule.
@@ -34,5 +61,11 @@ pub fn unpick(from: Int) {
 
 fn keep(changed: Sewing) {
   needle.put_down()
-  @links = changed.thread.links()
+  was_ever_solved = @work.was_ever_solved or changed.is_solved()
+  save(Work { ..@work, links: changed.thread.links(), was_ever_solved })
+}
+
+fn save(changed: Work) {
+  name: Text = @dragon.name
+  @saved.change(it => it.works[name] = changed)
 }

@@ -5,7 +5,12 @@ import ./game
 
 pub view Hoop() {
   <div class="hoop" class.turned={game.side == :back}>
-    <div class="face face-front" inert={game.side != :front} on.click={game.flip()}>
+    <div
+      class="face face-front"
+      role="presentation"
+      inert={game.side != :front}
+      on.click={game.flip()}
+    >
       <div class="cloth"><Front dragon={game.dragon}/></div>
     </div>
     <div class="face face-back" inert={game.side != :back}>

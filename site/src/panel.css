@@ -12,3 +12,4 @@
 .tally p { color: var(--muted-foreground); font-variant-numeric: tabular-nums; white-space: nowrap }
 .tally strong { color: var(--gold); font-size: 1.15em }
 .tally progress { grid-column: 1 / -1; width: 100%; height: 4px }
+.tally small { color: var(--muted-foreground); font-size: 0.85rem; white-space: nowrap }

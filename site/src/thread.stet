@@ -1,8 +1,10 @@
 // The order of the thread, with no geometry in it. Visible stitches are known by their numbers, and
 // a link is the hidden stitch from the end of one to the start of the next.
+import json { Json }
 import ./loops { follow }
 
 pub data Link { from: Int, to: Int }
+Link is Json
 
 // `stitches` has the loop that a link would have closed, in order, from its `to` to its `from`.
 pub data EarlyLoop { stitches: List<Int> }

@@ -1,0 +1,78 @@
+import test_tabs { css, open_tab }
+import ./playing { label_of, open_back, sew, sewn_count, status }
+
+with test_tabs
+
+test "each dragon keeps its own stitches, even through a reload" {
+  tab = open_back()
+  sew(tab, ["F1 F3", "B7 A4"])
+  tab.click("Sea Serpent")
+  expect tab.count(css(".front .gold")) == 27 and tab.count(css(".turned")) == 0
+  tab.click("Flip to the back")
+  sew(tab, ["L2 L6"])
+
+  tab.reload()
+  expect tab.texts(css(".tally h2")) == ["Sea Serpent no. 1"]
+  expect tab.texts(css(".tally p")) == ["Reach 4", "Sewn 1 of 27"]
+  tab.click("Hatchling")
+  expect sewn_count(tab) == 2 and label_of(tab, "B7").contains("sewn to A4")
+}
+
+test "changing dragons lets go of the needle" {
+  tab = open_tab("/")
+  tab.click("Great Dragon")
+  tab.click("Flip to the back")
+  sew(tab, ["G10"])
+  expect status(tab).starts_with("The needle is at G10. Choose a ring")
+  tab.click("Hatchling")
+  tab.click("Flip to the back")
+  expect status(tab).starts_with("Drag from")
+}
+
+test "a hole that only starts a stitch has no bead, and one that only ends one has no ring" {
+  tab = open_tab("/")
+  tab.click("Sea Serpent")
+  tab.click("Flip to the back")
+  sew(tab, ["A11"])
+  expect status(tab) == "No stitch ends at A11. Start from a gold bead."
+  sew(tab, ["C11 E12"])
+  expect status(tab) == "No stitch starts at E12. Take the thread to a ring."
+}
+
+test "a new puzzle asks first only if stitches would be lost" {
+  tab = open_back()
+  sew(tab, ["F1 F3"])
+  tab.click("New puzzle")
+  tab.click("Cancel")
+  expect sewn_count(tab) == 1
+  tab.click("New puzzle")
+  tab.click("Leave it")
+  expect sewn_count(tab) == 0 and tab.texts(css(".tally h2")) == ["Hatchling no. 2"]
+  tab.click("New puzzle")
+  expect tab.texts(css(".tally h2")) == ["Hatchling no. 3"]
+}
+
+test "two tabs sew the same cloth without losing each other's stitches" {
+  (first, second) = (open_back(), open_back())
+  sew(first, ["F1 F3", "I5"])
+  sew(second, ["B7 A4"])
+  expect status(first).starts_with("Join each bead")
+  sew(first, ["I5 I2"])
+  expect sewn_count(first) == 3 and sewn_count(second) == 3
+}
+
+test "saved stitches that break the rules are dropped" {
+  tab = open_tab("/")
+  links = `[{"from":1,"to":5},{"from":99,"to":0},{"from":2,"to":2},{"from":0,"to":11}]`
+  tab.store(:local, "progress", `{"works":{"hatchling":{"links":` + links + `}}}`)
+  tab.store(:local, "dragon", `"griffin"`)
+  tab.reload()
+  expect sewn_count(tab) == 1 and label_of(tab, "F1").contains("sewn to F3")
+}
+
+test "sewing goes on when nothing can be saved" {
+  tab = open_back()
+  tab.set_storage_full(true)
+  sew(tab, ["F1 F3", "B7 A4"])
+  expect sewn_count(tab) == 2
+}
