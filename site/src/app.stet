@@ -1,11 +1,12 @@
 import widgets/dialog
 import ./cloth { Materials }
+import ./commands
 import ./hoop { Hoop }
 import ./panel { Panel }
 import ./shelf { Shelf }
 
 view Page() {
-  <main class="dark">
+  <main class="dark" on.keydown={commands.hear(event)}>
     <Materials/>
     <header>
       <h1>"The Back of the Dragon"</h1>

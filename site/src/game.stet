@@ -1,5 +1,6 @@
 // The puzzle that's in the hoop, and what has been sewn in it.
 import storage
+import extra/undo { History }
 import ./dragons { Dragon }
 import ./layout { Face, Side }
 import ./needle
@@ -8,11 +9,12 @@ import ./sewing { Sewing }
 import ./thread { Link }
 import ./weaver { weave }
 
-live saved = storage.slot("progress", Progress {}, on.outside_change: needle.put_down())
+live saved = storage.slot("progress", Progress {}, on.outside_change: forget_moves())
 live last_dragon = storage.slot<Text>("dragon", "")
 
 pub var dragon = Dragon.from_name(@last_dragon.value) else Dragon.hatchling
 pub var side = Side.front
+pub var history = History<List<Link>>.new()
 
 live work = @saved.value.work_on(@dragon)
 
@@ -35,6 +37,7 @@ pub fn flip() {
 
 pub fn choose(chosen: Dragon) {
   if chosen == @dragon { return }
+  forget_moves()
   show(:front)
   @dragon = chosen
   @last_dragon.set(chosen.name)
@@ -43,6 +46,7 @@ pub fn choose(chosen: Dragon) {
 // Hides a different thread behind the same dragon.
 pub fn next_puzzle() {
   save(Work { ..@work, number: @number + 1, links: [] })
+  forget_moves()
   show(:back)
 }
 
@@ -50,17 +54,41 @@ pub fn next_puzzle() {
 pub fn sew(link: Link) {
   var changed = copy @sewing
   changed.sew(link)
-  keep(changed)
+  make_move(changed)
 }
 
 pub fn unpick(from: Int) {
   var changed = copy @sewing
   changed.unpick(from)
+  make_move(changed)
+}
+
+pub fn start_over() { make_move(Sewing(@answer.puzzle)) }
+
+pub fn undo() {
+  var links = @sewing.thread.links()
+  if @history.undo(edit links) { keep(Sewing.restored(@answer.puzzle, links)) }
+}
+
+pub fn redo() {
+  var links = @sewing.thread.links()
+  if @history.redo(edit links) { keep(Sewing.restored(@answer.puzzle, links)) }
+}
+
+// Earlier moves mean nothing in another puzzle, and would wipe out what another tab has sewn.
+fn forget_moves() {
+  needle.put_down()
+  @history.clear()
+}
+
+fn make_move(changed: Sewing) {
+  if changed != @sewing { @history.record(@sewing.thread.links()) }
   keep(changed)
 }
 
+// Stitches only change on the back, so that's turned up for the player to see.
 fn keep(changed: Sewing) {
-  needle.put_down()
+  show(:back)
   was_ever_solved = @work.was_ever_solved or changed.is_solved()
   save(Work { ..@work, links: changed.thread.links(), was_ever_solved })
 }

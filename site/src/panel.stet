@@ -1,6 +1,6 @@
 // The controls beside the hoop.
 import icons { Icon }
-import widgets/dialog
+import ./commands
 import ./game
 import ./status { Status }
 
@@ -8,21 +8,35 @@ pub view Panel() {
   <section class="work" aria-label="This puzzle">
     <Tally/>
     <Status/>
-    <button class="flip" class.primary={game.side == :front} on.click={game.flip()}>
-      <Icon name={icons.refresh_cw}/>
-      if game.side == :front { "Flip to the back" } else { "Flip to the front" }
-    </button>
-    <button class="ghost small" on.click={await offer_next_puzzle()}>"New puzzle"</button>
+    <div class="buttons"><Flip/></div>
+    <Toolbar/>
   </section>
 }
 
-fn offer_next_puzzle() {
-  if not game.sewing.thread.links().is_empty() and not game.sewing.is_solved() {
-    detail = "The same dragon gets a different hidden thread, and your stitches here are lost."
-    if not await dialog.confirm("Leave this puzzle?", detail: detail, accept: "Leave it") { return }
-  }
+view Flip() {
+  <button id="flip" class.primary={game.side == :front} on.click={game.flip()}>
+    <Icon name={icons.refresh_cw}/>
+    if game.side == :front { "Flip to the back" } else { "Flip to the front" }
+  </button>
+}
 
-  game.next_puzzle()
+view Toolbar() {
+  <div class="toolbar">
+    <button class="ghost small" disabled={not game.history.can_undo()} on.click={game.undo()}>
+      "Undo"
+    </button>
+    <button class="ghost small" disabled={not game.history.can_redo()} on.click={game.redo()}>
+      "Redo"
+    </button>
+    <button
+      class="ghost small"
+      disabled={game.sewing.thread.links().is_empty()}
+      on.click={game.start_over()}
+    >
+      "Start over"
+    </button>
+    <button class="ghost small" on.click={await commands.offer_next_puzzle()}>"New puzzle"</button>
+  </div>
 }
 
 view Tally() {

@@ -1,0 +1,45 @@
+// What the buttons and the keyboard shortcuts do.
+import widgets/dialog
+import widgets/shortcuts { Command }
+import ./game
+import ./keyboard
+import ./needle
+
+pub type Action = flip | put_down | undo | redo
+
+pub const all: List<Command<Action>> = [
+  Command { id: Action.flip, label: "Flip the cloth", keys: "f" },
+  Command { id: Action.put_down, label: "Put the needle down", keys: "escape" },
+  Command { id: Action.undo, label: "Undo", keys: "mod+z" },
+  Command { id: Action.redo, label: "Redo", keys: "mod+shift+z" },
+]
+
+var listener = shortcuts.Listener()
+
+pub fn hear(event: KeyEvent) {
+  wanted = @listener.press(event, all) else return
+  match wanted {
+    :flip => flip_and_focus()
+    :put_down => needle.put_down()
+    :undo => game.undo()
+    :redo => game.redo()
+  }
+}
+
+// The side that's turned away can't keep the focus.
+action flip_and_focus() {
+  restart if running
+
+  game.flip()
+  await next_draw()
+  Window.focus(if game.side == :back { "hole-{keyboard.tab_stop.name()}" } else { "flip" })
+}
+
+pub fn offer_next_puzzle() {
+  if not game.sewing.thread.links().is_empty() and not game.sewing.is_solved() {
+    detail = "The same dragon gets a different hidden thread, and your stitches here are lost."
+    if not await dialog.confirm("Leave this puzzle?", detail: detail, accept: "Leave it") { return }
+  }
+
+  game.next_puzzle()
+}

@@ -1,0 +1,53 @@
+import test_tabs { css, open_tab }
+import ./playing { label_of, open_back, sew, sewn_count, status }
+
+with test_tabs
+
+test "a moved stitch is one step to undo, and a refused or repeated one is none" {
+  tab = open_back()
+  sew(tab, ["F3 F6", "F3 H4", "F3 H4", "F3 G7"])
+  tab.click("Undo")
+  expect label_of(tab, "F3").contains("sewn to F6")
+  tab.press("ctrl+z")
+  expect sewn_count(tab) == 0 and tab.is_disabled("Undo")
+  tab.click("Redo")
+  tab.press("ctrl+shift+z")
+  expect label_of(tab, "F3").contains("sewn to H4") and tab.is_disabled("Redo")
+}
+
+test "starting over can be undone" {
+  tab = open_back()
+  expect tab.is_disabled("Start over")
+  sew(tab, ["F1 F3", "B7 A4"])
+  tab.click("Start over")
+  expect sewn_count(tab) == 0
+  tab.click("Undo")
+  expect sewn_count(tab) == 2
+}
+
+test "Undo doesn't reach into another dragon, another puzzle or another tab's work" {
+  tab = open_back()
+  sew(tab, ["F1 F3"])
+  match each("dragon", "puzzle", "tab") {
+    "dragon" => tab.click("Sea Serpent")
+    "puzzle" => {
+      tab.click("New puzzle")
+      tab.click("Leave it")
+    }
+    else => sew(open_back(), ["B7 A4"])
+  }
+
+  expect tab.is_disabled("Undo")
+}
+
+test "F flips the cloth and takes the focus along, and Escape puts the needle down" {
+  tab = open_tab("/")
+  tab.press("f")
+  expect tab.is_focused(css("#hole-A3"))
+  tab.press("enter")
+  expect status(tab).starts_with("The needle is at A3.")
+  tab.press("escape")
+  expect status(tab).starts_with("Drag from")
+  tab.press("f")
+  expect tab.is_focused("Flip to the back")
+}
