@@ -1,5 +1,5 @@
 // The back of the cloth, where the puzzle is played.
-import ./chalk { EarlyLoop, Reach, Strand }
+import ./chalk { EarlyLoop, HintMark, Reach, Strand }
 import ./cloth { Holes }
 import ./game
 import ./grid { Hole, column_name }
@@ -25,6 +25,7 @@ pub view Back() {
     <Holes face={game.back}/>
     <Reach/>
     <Strand/>
+    <HintMark/>
     <Shadows/>
     <HiddenStitches/>
     for at, clue in game.sewing.puzzle.clues key at { <SquareCount clue={clue}/> }

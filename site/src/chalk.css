@@ -11,8 +11,11 @@ polyline { fill: none; stroke-linecap: round }
 .loop .in-front { stroke-width: 0.1; stroke-dasharray: 0.1 0.2 }
 .loop .closing { stroke-width: 0.19; animation: throb 0.45s 6 alternate }
 
+.hinted { fill: var(--chalk); fill-opacity: 0.16; stroke: var(--chalk); stroke-width: 0.08; animation: throb 0.45s 4 alternate }
+.mistake { opacity: 0.6; stroke: var(--broken); stroke-width: 0.42 }
+
 @keyframes throb { to { opacity: 0.25 } }
 
 @media (prefers-reduced-motion: reduce) {
-  .loop .closing { animation: none }
+  .loop .closing, .hinted { animation: none }
 }

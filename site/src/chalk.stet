@@ -1,6 +1,8 @@
-// Chalk marks on the back, which come and go: the needle's reach, its strand, and an early loop.
+// Chalk marks on the back, which come and go: the needle's reach, its strand, hints and loops.
+import ./deduction { Deduction }
 import ./game
 import ./grid { Stitch }
+import ./layout { Point }
 import ./needle
 import ./thread { Link }
 
@@ -35,6 +37,28 @@ pub view EarlyLoop() {
     <Trail stitches={stitches}/>
     <g class="closing"><Line stitch={game.sewing.puzzle.hidden(link)}/></g>
   </g>
+}
+
+// Rings the place that a hint is about.
+pub view HintMark() {
+  some(:hint(hint)) = needle.notice else return
+
+  match hint {
+    :mistake(link) => <g class="mistake"><Line stitch={game.sewing.puzzle.hidden(link)}/></g>
+    :forced(deduction, _) => {
+      middle = subject_of(deduction)
+      <circle class="hinted" cx={middle.x} cy={middle.y} r="0.72"/>
+    }
+  }
+}
+
+fn subject_of(deduction: Deduction) -> Point {
+  hidden = game.sewing.puzzle.hidden(deduction.link)
+  match deduction.reason {
+    :only_way_out => game.back.place(hidden.start)
+    :only_way_in => game.back.place(hidden.end)
+    :square_needs_it(square) => game.back.middle_of(square)
+  }
 }
 
 // Some visible stitches, and the hidden ones between them.

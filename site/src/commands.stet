@@ -5,10 +5,11 @@ import ./game
 import ./keyboard
 import ./needle
 
-pub type Action = flip | put_down | undo | redo
+pub type Action = flip | hint | put_down | undo | redo
 
 pub const all: List<Command<Action>> = [
   Command { id: Action.flip, label: "Flip the cloth", keys: "f" },
+  Command { id: Action.hint, label: "Get a hint", keys: "h" },
   Command { id: Action.put_down, label: "Put the needle down", keys: "escape" },
   Command { id: Action.undo, label: "Undo", keys: "mod+z" },
   Command { id: Action.redo, label: "Redo", keys: "mod+shift+z" },
@@ -20,6 +21,7 @@ pub fn hear(event: KeyEvent) {
   wanted = @listener.press(event, all) else return
   match wanted {
     :flip => flip_and_focus()
+    :hint => needle.ask_for_hint()
     :put_down => needle.put_down()
     :undo => game.undo()
     :redo => game.redo()

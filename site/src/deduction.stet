@@ -15,8 +15,13 @@ pub type Reason =
 
 pub data Deduction { link: Link, reason: Reason }
 
-// Why a loose end can't go to a free start that's within its reach.
-pub type Obstacle = wrong_length | full_square | early_loop
+// Why a loose end can't go to a free start that's within its reach. `effort` is how hard
+// that is to see.
+pub table Obstacle | effort: Int {
+  wrong_length     | 1
+  full_square      | 3
+  early_loop       | 5
+}
 
 // The links that are forced by what's been sewn. One that's forced twice over is listed twice.
 pub fn deductions(sewing: Sewing) -> List<Deduction> {

@@ -2,6 +2,7 @@
 import storage
 import extra/undo { History }
 import ./dragons { Dragon }
+import ./hint { Hint, hint_for }
 import ./layout { Face, Side }
 import ./needle
 import ./progress { Progress, Work }
@@ -23,6 +24,8 @@ pub live number: Int = @work.number
 live answer = weave(@dragon, @number)
 pub live sewing = Sewing.restored(@answer.puzzle, @work.links)
 pub live back = Face { size: @dragon.size, side: :back }
+
+pub fn next_hint() -> Hint? { hint_for(@sewing, @answer.thread) }
 
 pub fn was_ever_solved(which: Dragon) -> Bool { @saved.value.work_on(which).was_ever_solved }
 

@@ -1,10 +1,11 @@
 // The needle: which loose end it holds, and what became of the last thing that it tried.
 import ./game
 import ./grid { Hole }
+import ./hint { Hint }
 import ./sewing { Refusal }
 import ./thread { Link }
 
-pub type Notice = no_bead(Hole) | no_ring(Hole) | refused(link: Link, refusal: Refusal)
+pub type Notice = no_bead(Hole) | no_ring(Hole) | refused(link: Link, refusal: Refusal) | hint(Hint)
 
 // This is the visible stitch whose end is on the needle.
 pub var held: Int? = none
@@ -31,8 +32,17 @@ pub fn push_through(hole: Hole) {
     return
   }
 
-  link = Link { from, to }
+  try_link(Link { from, to })
+}
+
+pub fn try_link(link: Link) {
   game.sew(link) catch refusal { @notice = Notice.refused(link, refusal) }
+}
+
+pub fn ask_for_hint() {
+  found = game.next_hint() else return
+  game.show(:back)
+  @notice = Notice.hint(found)
 }
 
 pub fn tap(hole: Hole) {

@@ -2,13 +2,17 @@
 import icons { Icon }
 import ./commands
 import ./game
+import ./needle
 import ./status { Status }
 
 pub view Panel() {
   <section class="work" aria-label="This puzzle">
     <Tally/>
     <Status/>
-    <div class="buttons"><Flip/></div>
+    <div class="buttons">
+      <Flip/>
+      <button on.click={needle.ask_for_hint()}><Icon name={icons.lightbulb}/>"Hint"</button>
+    </div>
     <Toolbar/>
   </section>
 }

@@ -1,4 +1,5 @@
 // What the page says about the cloth.
+import ./deduction { Deduction, Obstacle }
 import ./grid { Hole, Square }
 import ./needle { Notice }
 import ./puzzle { Clue, Puzzle }
@@ -39,7 +40,31 @@ pub fn notice(puzzle: Puzzle, what: Notice) -> Text {
     :no_bead(hole) => "No stitch ends at {hole.name()}. Start from a gold bead."
     :no_ring(hole) => "No stitch starts at {hole.name()}. Take the thread to a ring."
     :refused(link, refusal) => why_refused(puzzle, link, refusal)
+    :hint(:mistake(link)) => "The stitch from {end_name(puzzle, link.from)} to {puzzle.hidden(link).end.name()} isn't where the thread went."
+    :hint(:forced(deduction, obstacles)) =>
+      what_is_forced(puzzle, deduction) + why_no_other(obstacles)
   }
+}
+
+fn what_is_forced(puzzle: Puzzle, deduction: Deduction) -> Text {
+  hidden = puzzle.hidden(deduction.link)
+  match deduction.reason {
+    :only_way_out => "The bead at {hidden.start.name()} has only one ring that it can go to."
+    :only_way_in => "Only one bead can get to the ring at {hidden.end.name()}."
+    :square_needs_it(square) =>
+      "The square {square_name(square)} needs every thread that can still cross it."
+  }
+}
+
+fn why_no_other(obstacles: [Obstacle]) -> Text {
+  if obstacles.is_empty() { return " Nothing else is free and in reach." }
+  " Any other would {obstacles.map(it => harm_of(it)).join(" or ")}."
+}
+
+table harm_of(obstacle: Obstacle) -> Text {
+  :wrong_length => "be the wrong length"
+  :full_square  => "overfill a square"
+  :early_loop   => "close a loop early"
 }
 
 fn why_refused(puzzle: Puzzle, link: Link, refusal: Refusal) -> Text {

@@ -1,0 +1,30 @@
+// Picks the most useful thing to tell a player who's stuck.
+import ./deduction { Deduction, Obstacle, deductions, links_in_reach, obstacle }
+import ./sewing { Sewing }
+import ./thread { Link, Thread }
+
+// `obstacles` has what rules out the other links that a player might have tried, each kind once.
+pub type Hint = mistake(Link) | forced(deduction: Deduction, obstacles: List<Obstacle>)
+
+// Nothing can be deduced from a wrong stitch, so a mistake comes first. After that comes the
+// deduction that takes the least thought.
+pub fn hint_for(sewing: Sewing, answer: Thread) -> Hint? {
+  if sewing.thread.links().first_where(link => not answer.has(link)) is some(link) {
+    return Hint.mistake(link)
+  }
+
+  easiest = try deductions(sewing).min_by(it => ruled_out(sewing, it).sum(kind => kind.effort))
+  found = ruled_out(sewing, easiest)
+  Hint.forced(easiest, Obstacle.all.filter(kind => found.has(kind)))
+}
+
+// What's in the way of each link that would otherwise compete with the deduced one.
+fn ruled_out(sewing: Sewing, deduction: Deduction) -> List<Obstacle> {
+  rivals = links_in_reach(sewing).filter(link => match deduction.reason {
+    :only_way_out => link.from == deduction.link.from
+    :only_way_in => link.to == deduction.link.to
+    :square_needs_it(square) => sewing.puzzle.hidden(link).crosses(square)
+  })
+
+  rivals.filter_map(link => obstacle(sewing, link))
+}
