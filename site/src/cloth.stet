@@ -42,7 +42,7 @@ pub view Holes(face: Face) {
 }
 
 // A straight length of twisted gold.
-pub view Gold(from: Point, to: Point, thickness: F64) {
+pub view Gold(from: Point, to: Point, thickness: F64 = 0.22) {
   (length, radius) = (from.distance_to(to), thickness / 2.0)
 
   <g class="gold" transform={from.facing(to)}>

@@ -38,7 +38,7 @@ action flip_and_focus() {
 }
 
 pub fn offer_next_puzzle() {
-  if not game.sewing.thread.links().is_empty() and not game.sewing.is_solved() {
+  if not game.sewing.thread.links().is_empty() and not game.is_solved {
     detail = "The same dragon gets a different hidden thread, and your stitches here are lost."
     if not await dialog.confirm("Leave this puzzle?", detail: detail, accept: "Leave it") { return }
   }

@@ -7,7 +7,7 @@ import ./puzzle { Puzzle }
 pub table Dragon | title: Str     | size: Int | reach: Int | rounds: Int {
   hatchling      | "Hatchling"    | 9         | 4          | 3
   serpent        | "Sea Serpent"  | 12        | 4          | 5
-  elder          | "Old Smoke"    | 13        | 5          | 7
+  elder          | "Elder"        | 13        | 5          | 7
   wyvern         | "Wyvern"       | 14        | 5          | 9
   great          | "Great Dragon" | 15        | 5          | 12
 }

@@ -2,6 +2,7 @@
 import storage
 import extra/undo { History }
 import ./dragons { Dragon }
+import ./finale
 import ./hint { Hint, hint_for }
 import ./layout { Face, Side }
 import ./needle
@@ -23,6 +24,7 @@ live work = @saved.value.work_on(@dragon)
 pub live number: Int = @work.number
 live answer = weave(@dragon, @number)
 pub live sewing = Sewing.restored(@answer.puzzle, @work.links)
+pub live is_solved = @sewing.is_solved()
 pub live back = Face { size: @dragon.size, side: :back }
 
 pub fn next_hint() -> Hint? { hint_for(@sewing, @answer.thread) }
@@ -31,6 +33,7 @@ pub fn was_ever_solved(which: Dragon) -> Bool { @saved.value.work_on(which).was_
 
 pub fn show(wanted: Side) {
   needle.put_down()
+  finale.stop()
   @side = wanted
 }
 
@@ -44,6 +47,12 @@ pub fn choose(chosen: Dragon) {
   show(:front)
   @dragon = chosen
   @last_dragon.set(chosen.name)
+}
+
+// The next dragon that has never been solved, going round to the first after the last.
+pub fn next_sleeper() -> Dragon? {
+  sleepers = Dragon.all.filter(other => not was_ever_solved(other))
+  sleepers.min_by(other => (Int(other) - Int(@dragon)).floor_mod(Dragon.all.size))
 }
 
 // Hides a different thread behind the same dragon.
@@ -81,6 +90,7 @@ pub fn redo() {
 // Earlier moves mean nothing in another puzzle, and would wipe out what another tab has sewn.
 fn forget_moves() {
   needle.put_down()
+  finale.stop()
   @history.clear()
 }
 
@@ -94,6 +104,7 @@ fn keep(changed: Sewing) {
   show(:back)
   was_ever_solved = @work.was_ever_solved or changed.is_solved()
   save(Work { ..@work, links: changed.thread.links(), was_ever_solved })
+  if changed.is_solved() { finale.begin() }
 }
 
 fn save(changed: Work) {

@@ -14,7 +14,9 @@
 .tally progress { grid-column: 1 / -1; width: 100%; height: 4px }
 .tally small { color: var(--muted-foreground); font-size: 0.85rem; white-space: nowrap }
 
-.buttons { display: grid; grid-auto-columns: 1fr; grid-auto-flow: column; gap: 0.5rem }
+.buttons { display: grid; grid-template-columns: 1fr 1fr; gap: 0.5rem }
 .buttons button { min-height: 2.6rem }
+
+.onward { grid-column: 1 / -1 }
 
 .toolbar { display: flex; flex-wrap: wrap; justify-content: space-between; margin: -0.2rem -0.4rem -0.4rem }

@@ -1,6 +1,7 @@
 // The controls beside the hoop.
 import icons { Icon }
 import ./commands
+import ./finale
 import ./game
 import ./needle
 import ./status { Status }
@@ -11,17 +12,37 @@ pub view Panel() {
     <Status/>
     <div class="buttons">
       <Flip/>
-      <button on.click={needle.ask_for_hint()}><Icon name={icons.lightbulb}/>"Hint"</button>
+      if game.is_solved {
+        <button on.click={finale.replay()}><Icon name={icons.play}/>"Sew it again"</button>
+        <Onward/>
+      } else {
+        <button on.click={needle.ask_for_hint()}><Icon name={icons.lightbulb}/>"Hint"</button>
+      }
     </div>
     <Toolbar/>
   </section>
 }
 
 view Flip() {
-  <button id="flip" class.primary={game.side == :front} on.click={game.flip()}>
+  <button
+    id="flip"
+    class.primary={game.side == :front and not game.is_solved}
+    on.click={game.flip()}
+  >
     <Icon name={icons.refresh_cw}/>
     if game.side == :front { "Flip to the back" } else { "Flip to the front" }
   </button>
+}
+
+view Onward() {
+  match game.next_sleeper() {
+    some(dragon) => <button class="primary onward" on.click={game.choose(dragon)}>
+      "Next: {dragon.title}"
+    </button>
+    none => <button class="primary onward" on.click={game.next_puzzle()}>
+      "All five woken! Hide a new thread"
+    </button>
+  }
 }
 
 view Toolbar() {

@@ -1,6 +1,8 @@
 // The line that tells the player what just happened, or what to do next.
+import ./finale
 import ./game
 import ./needle
+import ./replay { Scrubber }
 import ./words
 
 pub view Status() {
@@ -18,15 +20,25 @@ view Offer() {
     <button class="small" on.click={game.unpick(link.from)}>"Unpick it"</button>
   } else if needle.held is some(held) and game.sewing.thread.next[held] is not none {
     <button class="small" on.click={game.unpick(held)}>"Unpick it"</button>
+  } else if game.is_solved {
+    <Scrubber/>
   }
 }
 
 fn message() -> Text {
-  if game.side == :front {
-    return "You can see half of the thread. The other half is on the back."
-  }
-
   if needle.notice is some(notice) { return words.notice(game.sewing.puzzle, notice) }
   if needle.held is some(held) { return words.holding(game.sewing.puzzle, held) }
+  if finale.is_awake {
+    return "One unbroken thread, front and back. The {game.dragon.title} is awake!"
+  }
+
+  if game.is_solved {
+    return "That's the whole thread. Now it sews the dragon again, in its true order."
+  }
+
+  if game.side == :front {
+    return "The dragon sleeps until you find the other half of its thread, which is on the back."
+  }
+
   words.progress(game.sewing)
 }

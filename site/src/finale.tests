@@ -1,0 +1,83 @@
+import test_tabs { BrowserTab, css, wait }
+import ./playing { answer, open_back, sew, sewn_count, status }
+
+with test_tabs
+
+fn solved_tab() -> BrowserTab {
+  tab = open_back()
+  tab.set_frame_rate(10)
+  sew(tab, answer)
+  tab
+}
+
+fn gold_count(tab: BrowserTab) -> Int { tab.count(css(".front .gold")) }
+
+fn is_dragon_awake(tab: BrowserTab) -> Bool { tab.count(css(".front.awake")) == 1 }
+
+test "the last stitch turns the cloth over, and the dragon is sewn again and wakes" {
+  tab = solved_tab()
+  expect status(tab).starts_with("That's the whole thread.") and tab.count(css(".turned")) == 1
+  wait(1500ms)
+  expect tab.count(css(".turned")) == 0 and gold_count(tab) == 0
+  wait(5s)
+  expect 7 <= gold_count(tab) <= 10 and not is_dragon_awake(tab)
+  wait(6s)
+  expect gold_count(tab) == 17 and is_dragon_awake(tab)
+  expect status(tab).ends_with("The Hatchling is awake!") and tab.is_visible("Hatchling, solved")
+
+  tab.reload()
+  expect is_dragon_awake(tab)
+  tab.click("Sew it again")
+  expect gold_count(tab) == 0
+  tab.click("Next: Sea Serpent")
+  wait(20s)
+  expect gold_count(tab) == 27 and not is_dragon_awake(tab)
+}
+
+test "the slider follows the thread in its true order, front and back by turns" {
+  tab = solved_tab()
+  holes = "A3 C2 C4 A4 C2 F1 F3 I2 F1 E3 E5 F3 F6 G7 I7 G9 D9 B7 A4 A3 E3 E5 H4 I5 I2 H4 G7 I7 I5 F6 G9 D9 B7 C4".words()
+    .list()
+  for done in 1..34 {
+    tab.type("Follow the thread", "{done}")
+    side = if done % 2 == 1 { "front" } else { "back" }
+    expect tab.texts(css(".scrubber span"))
+      == ["{done} of 34: {holes[done - 1]} to {holes[done]}, on the {side}"]
+    expect (gold_count(tab), tab.count(css(".glimmer"))) == ((done + 1) / 2, done / 2)
+  }
+
+  tab.type("Follow the thread", "3")
+  wait(20s)
+  expect gold_count(tab) == 2
+  expect tab.count(css(`.glimmer[x1="2"][y1="1"][x2="2"][y2="3"]`)) == 1
+  expect tab.count(css(`.front .gold[transform="translate(2 3) rotate(180.00)"]`)) == 1
+  tab.type("Follow the thread", "34")
+  expect is_dragon_awake(tab)
+}
+
+test "undoing the last stitch calls the show off, before it starts or part way" {
+  tab = solved_tab()
+  wait(each(500ms, 4s))
+  tab.click("Undo")
+  wait(20s)
+  expect tab.count(css(".turned")) == 1 and sewn_count(tab) == 16
+  expect gold_count(tab) == 17 and not is_dragon_awake(tab)
+}
+
+test "a whole thread that breaks a clue doesn't wake the dragon" {
+  tab = open_back()
+  sew(tab, [
+    "C2 F1", "F1 F3", "E3 F6", "E5 I5", "F3 C4", "I2 H4", "H4 G7", "I5 I2", "F6 E5", "G7 I7",
+    "I7 G9", "G9 D9", "D9 B7", "B7 A4", "C4 A3", "A4 C2", "A3 E3",
+  ])
+  wait(20s)
+  expect sewn_count(tab) == 17 and tab.count(css(".turned")) == 1 and not is_dragon_awake(tab)
+  expect status(tab) == "The square G1–H2 should have 1 thread across it, but has 0."
+}
+
+test "a dragon stays solved on the shelf when it's given a new thread" {
+  tab = solved_tab()
+  tab.click("New puzzle")
+  wait(20s)
+  expect tab.is_visible("Hatchling, solved") and sewn_count(tab) == 0 and not is_dragon_awake(tab)
+}
