@@ -11,7 +11,7 @@ main {
 }
 
 header { grid-area: title }
-.table { grid-area: table; perspective: 160rem }
+.table { position: sticky; top: 2rem; grid-area: table; align-self: start; perspective: 160rem }
 .side { display: grid; grid-area: panel; gap: 1.1rem; align-content: start }
 
 h1 { color: var(--gold); font-size: 1.95rem; font-weight: 400; line-height: 1.15 }
@@ -23,6 +23,8 @@ header p { margin-top: 0.4rem; color: var(--muted-foreground) }
     padding: 1rem 0.5rem 2rem;
   }
 
+  .table { position: static }
+  .side { padding-inline: 0.4rem }
   header { padding-inline: 0.5rem; text-align: center }
   h1 { font-size: 1.6rem }
 }

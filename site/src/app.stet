@@ -2,6 +2,7 @@ import widgets/dialog
 import ./cloth { Materials }
 import ./commands
 import ./hoop { Hoop }
+import ./legend { Legend }
 import ./panel { Panel }
 import ./shelf { Shelf }
 
@@ -13,7 +14,7 @@ view Page() {
       <p>"One gold thread sewed this dragon. Work out where it went behind the cloth."</p>
     </header>
     <div class="table"><Hoop/></div>
-    <div class="side"><Panel/><Shelf/></div>
+    <div class="side"><Panel/><Shelf/><Legend/></div>
     <dialog.ConfirmDialog/>
   </main>
 }

@@ -13,9 +13,9 @@
 
 .back :global(text) { dominant-baseline: central }
 
-.rulers { fill: #7c6a4b; font-size: 0.26px; font-weight: 400 }
+.rulers { fill: #6f5d3e; font-weight: 400 }
 
 .silhouette { fill: #8a6a2a; opacity: 0.09 }
 
-.shadow { fill: none; stroke: #b7a37c; stroke-width: 0.045; stroke-linecap: round; stroke-linejoin: round }
+.shadow { fill: none; stroke: #a99369; stroke-width: 0.05; stroke-linecap: round; stroke-linejoin: round }
 .shadow line { stroke-dasharray: 0.12 0.11 }

@@ -36,7 +36,7 @@ pub view Back() {
 }
 
 view Rulers() {
-  <g class="rulers" aria-hidden="true">
+  <g class="rulers" font-size={0.12 + game.back.width() / 70.0} aria-hidden="true">
     for at in 0..game.back.size {
       <text x={game.back.place(Hole { column: at, row: 0 }).x} y="-0.7">{column_name(at)}</text>
       <text x="-0.74" y={at}>"{at + 1}"</text>

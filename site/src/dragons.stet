@@ -4,12 +4,12 @@ import ./puzzle { Puzzle }
 
 // `size` is the holes along each side of the cloth. `rounds` sets how hard its puzzles are: they
 // can be solved in that many rounds of deduction, so fewer rounds take more clues.
-pub table Dragon | title: Str     | size: Int | reach: Int | rounds: Int {
-  hatchling      | "Hatchling"    | 9         | 4          | 3
-  serpent        | "Sea Serpent"  | 12        | 4          | 5
-  elder          | "Elder"        | 13        | 5          | 7
-  wyvern         | "Wyvern"       | 14        | 5          | 9
-  great          | "Great Dragon" | 15        | 5          | 12
+pub table Dragon | title: Str    | size: Int | reach: Int | rounds: Int {
+  hatchling      | "Hatchling"   | 9         | 4          | 3
+  serpent        | "Sea Serpent" | 12        | 4          | 5
+  elder          | "Elder"       | 13        | 5          | 7
+  wyvern         | "Wyvern"      | 14        | 5          | 9
+  firedrake      | "Firedrake"   | 15        | 5          | 12
 }
 
 // Each line of gold is a run of visible stitches. The first line is the dragon's outline.
@@ -39,7 +39,7 @@ pub fn Dragon.lines(self) -> List<Text> {
       "7,5 8,7",
       "5,10 6,9 7,10",
     ]
-    :great => [
+    :firedrake => [
       "0,2 2,2 3,1 7,0 5,2 6,4 5,6 6,8 8,5 7,2 10,0 14,0 12,2 14,5 11,5 12,8 10,7 9,9 11,11 "
         + "13,11 12,10 14,7 14,11 12,13 9,12 9,14 6,14 7,13 6,11 4,11 3,13 0,13 2,12 3,10 2,8 "
         + "4,4 1,5 2,4 0,3 0,2",

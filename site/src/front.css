@@ -11,7 +11,7 @@
 .silk-serpent { --body: #1f93b0; --wing: #e56a7a; --belly: #bfe8dc }
 .silk-elder { --body: #8357b8; --wing: #d94f70; --belly: #d9bfe8 }
 .silk-wyvern { --body: #4a78d8; --wing: #35b5a0; --belly: #cfe0f5 }
-.silk-great { --body: #c02a3e; --wing: #e2762f; --belly: #eab872 }
+.silk-firedrake { --body: #c02a3e; --wing: #e2762f; --belly: #eab872 }
 
 .body { fill: var(--body) }
 .tone-shade { fill: color-mix(in oklab, var(--body) 76%, black) }

@@ -20,7 +20,7 @@ test "each dragon keeps its own stitches, even through a reload" {
 
 test "changing dragons lets go of the needle" {
   tab = open_tab("/")
-  tab.click("Great Dragon")
+  tab.click("Firedrake")
   tab.click("Flip to the back")
   sew(tab, ["G10"])
   expect status(tab).starts_with("The needle is at G10. Choose a ring")

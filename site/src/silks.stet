@@ -12,7 +12,7 @@ pub fn eye(dragon: Dragon) -> Point {
     :serpent => Point { x: 2.5, y: 1.85 }
     :elder => Point { x: 6.3, y: 4.35 }
     :wyvern => Point { x: 2.4, y: 5.2 }
-    :great => Point { x: 3.4, y: 2.3 }
+    :firedrake => Point { x: 3.4, y: 2.3 }
   }
 }
 
@@ -61,7 +61,7 @@ pub fn patches(dragon: Dragon) -> List<Patch> {
       Patch { tone: :belly, points: "2,7 4,9.2 5.5,10.2 5,11 3,10" },
       Patch { tone: :horn, points: "3.2,3.6 5,3 4.25,4.5" },
     ]
-    :great => [
+    :firedrake => [
       Patch { tone: :shade, points: "2,4 5,2 4,4 1,5" },
       Patch { tone: :shade, points: "4,4 6,4 5,6" },
       Patch { tone: :shade, points: "6,11 7.5,9.6 9,12 9,14 6,14 7,13" },

@@ -1,0 +1,22 @@
+.legend { display: grid; gap: 0.6rem; justify-items: start; font-size: 0.87rem }
+
+ul { display: grid; gap: 0.55rem; margin: 0; padding: 0; list-style: none }
+
+li {
+  display: grid;
+  grid-template-columns: 2.9rem 1fr;
+  gap: 0.7rem;
+  align-items: center;
+  margin: 0;
+  color: var(--muted-foreground);
+  line-height: 1.35;
+}
+
+svg { width: 100%; border-radius: 0.4rem; background: #eee3cb }
+text { fill: #2b1b00; font-size: 13px; font-weight: 700; text-anchor: middle; dominant-baseline: central }
+rect { fill: #d3cbc0; stroke: #8b8aa6 }
+
+.bead { fill: #f3c243; stroke: #8a5c0c }
+.ring { fill: none; stroke: #24306b; stroke-width: 1.5 }
+.thread { stroke: #b9851b; stroke-width: 2.6; stroke-linecap: round }
+.dashes { stroke: #8f7b55; stroke-width: 1.3; stroke-dasharray: 3 2 }

@@ -1,0 +1,51 @@
+// The rules, each beside the mark that it's about.
+import widgets/dialog
+import widgets/shortcuts
+import ./commands
+
+pub view Legend() {
+  var shows_keys = false
+
+  <section class="legend" aria-label="How to play">
+    <ul>
+      <Rule text="A front stitch ends at a bead. Sew it to a ring, where another one starts.">
+        <circle class="bead" cx="7" cy="14" r="4.5"/>
+        <path class="thread" d="M12 14h9"/>
+        <circle class="ring" cx="28" cy="14" r="6.5"/>
+      </Rule>
+      <Rule text="Length is steps across plus steps up or down, and can't exceed the reach. A number gives it exactly.">
+        <circle class="bead" cx="19" cy="14" r="9"/>
+        <text x="19" y="14">"3"</text>
+      </Rule>
+      <Rule text="A square counts the hidden threads that cut through it. Edges and corners don't count.">
+        <rect x="9" y="4" width="20" height="20"/>
+        <text x="19" y="14">"1"</text>
+      </Rule>
+      <Rule text="The dashes are the front. Both sides must make one single loop, through every stitch.">
+        <path class="dashes" d="M8 21L14 6M30 7L25 22"/>
+        <path class="thread" d="M14 6L30 7M25 22L8 21"/>
+      </Rule>
+    </ul>
+    <button class="link wide-only" on.click={@shows_keys = true}>"Play with the keyboard"</button>
+  </section>
+  if @shows_keys { <Keys on.close={@shows_keys = false}/> }
+}
+
+view Rule(text: Str, children: view()) {
+  <li>
+    <svg viewBox="0 0 38 28" aria-hidden="true">children()</svg>
+    <span>{text}</span>
+  </li>
+}
+
+view Keys(on.close) {
+  <dialog.Dialog aria-label="Keys" on.close={on.close()}>
+    <h2>"Keys"</h2>
+    <p>
+      "On the back, the arrows move from hole to hole. Enter picks up a bead, and then sews it to "
+      "a ring. Delete unpicks the stitch that leaves a hole."
+    </p>
+    <shortcuts.Sheet commands={commands.all}/>
+    <footer><button on.click={on.close()}>"Close"</button></footer>
+  </dialog.Dialog>
+}
