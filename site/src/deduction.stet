@@ -25,6 +25,9 @@ pub table Obstacle | effort: Int {
 
 // The links that are forced by what's been sewn. One that's forced twice over is listed twice.
 pub fn deductions(sewing: Sewing) -> List<Deduction> {
+  claim never panics
+  claim every it in result { is_forced(sewing, possible_links(sewing), it) }
+
   possible = possible_links(sewing)
   var found = List<Deduction>()
   for link in possible {
@@ -50,23 +53,70 @@ pub fn deductions(sewing: Sewing) -> List<Deduction> {
   found
 }
 
+pub spec fn is_forced(sewing: Sewing, possible: [Link], deduction: Deduction) -> Bool {
+  link = deduction.link
+  possible.has(link) and match deduction.reason {
+    :only_way_out => every other in possible { other.from != link.from or other == link }
+    :only_way_in => every other in possible { other.to != link.to or other == link }
+    :square_needs_it(square) => sewing.puzzle.hidden(link).crosses(square)
+      and any clue in sewing.puzzle.clues {
+        clue is :crossings(counted, count)
+          and counted == square
+          and count == most_crossings(sewing, possible, square)
+      }
+  }
+}
+
+pub spec fn most_crossings(sewing: Sewing, possible: [Link], square: Square) -> Int {
+  sewing.puzzle.crossings_from_first(sewing.thread, square, sewing.thread.next.size)
+    + possible.filter(link => sewing.puzzle.hidden(link).crosses(square)).size
+}
+
 // The links that could be sewn next without breaking a rule or a clue.
 pub fn possible_links(sewing: Sewing) -> List<Link> {
+  claim never panics
+  claim every link in result { is_in_reach(sewing, link) }
+
   links_in_reach(sewing).filter(link => obstacle(sewing, link) is none)
 }
 
 // The links from a loose end to a free start that are short enough.
 pub fn links_in_reach(sewing: Sewing) -> List<Link> {
+  claim never panics
+  claim every link in result { is_in_reach(sewing, link) }
+  claim every link: Link {
+    if is_in_reach(sewing, link) { result.has(link) }
+  }
+
   var links = List<Link>()
   for from, following in sewing.thread.next {
+    invariant every done: Link {
+      if is_in_reach(sewing, done) and done.from < from { links.has(done) }
+    }
+
     if following is not none { continue }
     for to in 0..sewing.thread.next.size {
+      invariant every done: Link {
+        if is_in_reach(sewing, done)
+            and (done.from < from or (done.from == from and done.to < to)) {
+          links.has(done)
+        }
+      }
+
       link = Link { from, to }
       if sewing.puzzle.can_reach(link) and not sewing.thread.is_reached(to) { links.push(link) }
     }
   }
 
   links
+}
+
+pub spec fn is_in_reach(sewing: Sewing, link: Link) -> Bool {
+  0 <= link.from < sewing.thread.next.size
+    and 0 <= link.to < sewing.thread.next.size
+    and sewing.thread.next[link.from] is none
+    and sewing.puzzle.can_reach(link)
+    and not sewing.thread.is_reached(link.to)
 }
 
 pub fn obstacle(sewing: Sewing, link: Link) -> Obstacle? {

@@ -1,7 +1,10 @@
 // The cloth's holes and squares, and how a straight thread lies over them.
 
+// Columns are known by their letters, so a cloth has at most 26 holes each way.
+type Line = Int where 0 <= it < 26
+
 // Columns count from the left as the front is seen, and rows from the top.
-pub data Hole { column: Int, row: Int }
+pub data Hole { column: Line, row: Line }
 
 // A square of cloth between four holes, known by its top left one.
 pub data Square { corner: Hole }

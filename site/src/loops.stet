@@ -103,3 +103,13 @@ pub proof fn joining_makes_no_loop(next: [Int?], from: Int, to: Int) {
 
   only_new_loops_matter(next, from, some(to))
 }
+
+// A walk along some of a thread's links is a walk along the whole thread.
+pub proof fn walk_is_kept(part: [Int?], whole: [Int?], start: Int, links: Int) {
+  require part.size == whole.size
+  require every at in 0..part.size { part[at] is none or part[at] == whole[at] }
+  claim follow(part, start, links) is none
+    or follow(whole, start, links) == follow(part, start, links)
+
+  if links > 0 { walk_is_kept(part, whole, start, links - 1) }
+}

@@ -32,6 +32,8 @@ pub fn Puzzle.stitch_starting_at(self, hole: Hole) -> Int? {
 
 // The length that a clue gives for the hidden stitch after this visible one.
 pub fn Puzzle.given_length(self, stitch: Int) -> Int? {
+  claim if result is some(steps) { @clues.has(:length(stitch, steps)) }
+
   for clue in @clues {
     if clue is :length(from, steps) and from == stitch { return steps }
   }
@@ -40,7 +42,23 @@ pub fn Puzzle.given_length(self, stitch: Int) -> Int? {
 }
 
 pub fn Puzzle.crossings(self, thread: Thread, square: Square) -> Int {
-  thread.links().count(link => @hidden(link).crosses(square))
+  claim result == @crossings_from_first(thread, square, thread.next.size)
+
+  var count = 0
+  for from in 0..thread.next.size {
+    if @leaves_across(thread, from, square) { count += 1 }
+  }
+
+  count
+}
+
+pub spec fn Puzzle.crossings_from_first(self, thread: Thread, square: Square, ends: Int) -> Int {
+  range_list(0, ends).count(from => @leaves_across(thread, from, square))
+}
+
+// Whether a hidden stitch follows this visible one, and crosses the square.
+pub fn Puzzle.leaves_across(self, thread: Thread, from: Int, square: Square) -> Bool {
+  thread.next[from] is some(to) and @hidden(Link { from, to }).crosses(square)
 }
 
 pub fn Puzzle.verdict(self, thread: Thread, clue: Clue) -> Verdict {
