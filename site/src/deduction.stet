@@ -3,6 +3,7 @@
 import ./grid { Square }
 import ./puzzle { Clue }
 import ./sewing { Sewing }
+import ./soundness { finishes }
 import ./thread { Link }
 
 pub type Reason =
@@ -138,12 +139,34 @@ fn would_overfill(sewing: Sewing, link: Link, clue: Clue) -> Bool {
 
 // Sews all that's forced, and then all that's forced by that, for at most so many rounds.
 pub fn deduce(take sewing: Sewing, rounds: Int) -> Sewing {
+  claim result.puzzle == (old sewing).puzzle
+
+  // No answer is lost on the way.
+  claim every answer: Sewing {
+    if finishes(answer, old sewing) { finishes(answer, result) }
+  }
+
   for _ in 0..rounds {
+    invariant every answer: Sewing {
+      if finishes(answer, old sewing) { finishes(answer, sewing) }
+    }
+
     forced = deductions(sewing)
     if forced.is_empty() { break }
+    prove every answer: Sewing {
+      if finishes(answer, old sewing) {
+        every it in forced { answer.thread.has(it.link) }
+      }
+    } by {
+      soundness.deductions_are_right(sewing, answer)
+    }
 
     // Forced links can only clash if the puzzle has no answer from here.
     for deduction in forced {
+      invariant every answer: Sewing {
+        if finishes(answer, old sewing) { finishes(answer, sewing) }
+      }
+
       sewing.sew(deduction.link) catch _ { return sewing }
     }
   }

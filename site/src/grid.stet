@@ -14,7 +14,10 @@ pub data Stitch { start: Hole, end: Hole }
 
 // Embroiderers count holes, so a length is the steps across plus the steps up or down.
 pub fn Stitch.length(self) -> Int {
-  claim result >= 0
+  // So a stitch that's within reach by this count is within it by a ruler too.
+  spec across = @end.column - @start.column
+  spec down = @end.row - @start.row
+  claim result >= 0 and across * across + down * down <= result * result
   claim (result == 0) == (@start == @end)
 
   (@end.column - @start.column).abs() + (@end.row - @start.row).abs()

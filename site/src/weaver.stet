@@ -6,10 +6,20 @@ import ./dragons { Dragon }
 import ./grid { Hole, Square }
 import ./puzzle { Clue, Puzzle }
 import ./sewing { Sewing }
+import ./soundness { finishes }
 import ./thread { Link }
 
 // Returns the puzzle with its answer sewn.
 pub fn weave(dragon: Dragon, number: Int) -> Sewing {
+  claim result.is_solved()
+
+  // The puzzle has no other answer.
+  claim every other: Sewing {
+    if other.puzzle == result.puzzle and other.is_solved() {
+      other.thread.next == result.thread.next
+    }
+  }
+
   var rng = random.stream(number, Int(dragon))
   bare = Sewing(dragon.bare_puzzle())
   tidy_links = links_in_reach(bare).filter(link => is_tidy(bare.puzzle, link))
@@ -17,7 +27,8 @@ pub fn weave(dragon: Dragon, number: Int) -> Sewing {
     route = random_route(bare, tidy_links, edit rng) else continue
     clues = enough_clues(route, dragon, edit rng) else continue
     needed = fewest_clues(route, clues, dragon.rounds)
-    return deduce_from(route.puzzle, needed, dragon.rounds)
+    answer = deduce_from(route.puzzle, needed, dragon.rounds)
+    if answer.is_solved() { return answer }
   }
 }
 
@@ -114,5 +125,9 @@ fn fewest_clues(route: Sewing, take clues: List<Clue>, rounds: Int) -> List<Clue
 }
 
 fn deduce_from(bare: Puzzle, clues: List<Clue>, rounds: Int) -> Sewing {
+  claim every other: Sewing {
+    if other.puzzle == result.puzzle and other.is_solved() { finishes(other, result) }
+  }
+
   deduce(Sewing(Puzzle { ..bare, clues }), rounds)
 }
