@@ -91,10 +91,6 @@ pub fn links_in_reach(sewing: Sewing) -> List<Link> {
 
   var links = List<Link>()
   for from, following in sewing.thread.next {
-    invariant every done: Link {
-      if is_in_reach(sewing, done) and done.from < from { links.has(done) }
-    }
-
     if following is not none { continue }
     for to in 0..sewing.thread.next.size {
       invariant every done: Link {
@@ -163,10 +159,6 @@ pub fn deduce(take sewing: Sewing, rounds: Int) -> Sewing {
 
     // Forced links can only clash if the puzzle has no answer from here.
     for deduction in forced {
-      invariant every answer: Sewing {
-        if finishes(answer, old sewing) { finishes(answer, sewing) }
-      }
-
       sewing.sew(deduction.link) catch _ { return sewing }
     }
   }

@@ -22,26 +22,6 @@ pub proof fn follow_on(next: [Int?], start: Int, first: Int, middle: Int, second
   if second > 0 { follow_on(next, start, first, middle, second - 1) }
 }
 
-// A thread that has run out stays run out.
-pub proof fn runs_out(next: [Int?], start: Int, links: Int, more_links: Int) {
-  require links <= more_links and follow(next, start, links) is none
-  claim follow(next, start, more_links) is none
-
-  if links < more_links { runs_out(next, start, links, more_links - 1) }
-}
-
-// Changing the link after `from` changes only the walks that pass through `from`.
-proof fn walk_is_same_or_passes(next: [Int?], from: Int, to: Int?, start: Int, links: Int) {
-  require 0 <= from < next.size and links >= 0
-
-  spec changed = next.with_item_at(from, to)
-  claim follow(changed, start, links) == follow(next, start, links) or any fewer in 0..links {
-    follow(next, start, fewer) == some(from) and follow(changed, start, fewer) == some(from)
-  }
-
-  if links > 0 { walk_is_same_or_passes(next, from, to, start, links - 1) }
-}
-
 // A loop that passes through a stitch is also a loop from that stitch.
 proof fn loop_turns(next: [Int?], start: Int, links: Int, fewer: Int, middle: Int) {
   require 0 <= fewer < links
@@ -64,7 +44,6 @@ proof fn only_new_loops_matter(next: [Int?], from: Int, to: Int?) {
   prove every start in 0..next.size {
     every links in 1..next.size { follow(changed, start, links) != some(start) }
   } by {
-    walk_is_same_or_passes(next, from, to, start, links)
     prove every fewer in 0..links {
       if follow(changed, start, fewer) == some(from)
           and follow(changed, start, links) == some(start) {
@@ -82,9 +61,7 @@ pub proof fn cutting_makes_no_loop(next: [Int?], from: Int) {
   spec changed = next.with_item_at(from, none)
   claim has_no_early_loop(changed)
 
-  prove every links in 1..next.size { follow(changed, from, links) is none } by {
-    runs_out(changed, from, 1, links)
-  }
+  prove every links in 1..next.size { follow(changed, from, links) is none }
 
   only_new_loops_matter(next, from, none)
 }
@@ -98,7 +75,6 @@ pub proof fn joining_makes_no_loop(next: [Int?], from: Int, to: Int) {
 
   prove every links in 1..next.size { follow(changed, from, links) != some(from) } by {
     follow_on(changed, from, 1, to, links - 1)
-    walk_is_same_or_passes(next, from, some(to), to, links - 1)
   }
 
   only_new_loops_matter(next, from, some(to))

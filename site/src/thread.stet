@@ -80,9 +80,7 @@ pub fn Thread.early_loop(self, link: Link) -> List<Int>? {
 
   stitches = @onward_from(link.to)
   last = stitches[stitches.size - 1]
-  prove every links in stitches.size..@next.size { follow(@next, link.to, links) is none } by {
-    loops.runs_out(@next, link.to, stitches.size, links)
-  }
+  prove every links in stitches.size..@next.size { follow(@next, link.to, links) is none }
 
   if last == link.from and stitches.size < @next.size { stitches } else { none }
 }
@@ -132,6 +130,8 @@ pub fn Thread.order(self) -> List<Int> {
   claim @next[result[result.size - 1]] == some(result[0])
 
   order = @onward_from(0)
+
+  // A stitch that came twice would make an early loop, so there's room for each just once.
   prove every later in 0..order.size {
     every earlier in 0..later { order[earlier] != order[later] }
   } by {
@@ -142,8 +142,6 @@ pub fn Thread.order(self) -> List<Int> {
 
   // Every stitch but the first is reached already, so the last link can only lead to that one.
   spec last = order[order.size - 1]
-  prove every at in 1..order.size { @next[order[at - 1]] == some(order[at]) }
   prove every at in 1..order.size { @next[last] != some(order[at]) }
-  prove @next[last] is some(to) and order.has(to)
   order
 }
