@@ -6,6 +6,7 @@ import ./finale
 import ./hint { Hint, hint_for }
 import ./layout { Face, Side }
 import ./needle
+import ./pointer
 import ./progress { Progress, Work }
 import ./sewing { Sewing }
 import ./thread { Link }
@@ -32,6 +33,7 @@ pub fn next_hint() -> Hint? { hint_for(@sewing, @answer.thread) }
 pub fn was_ever_solved(which: Dragon) -> Bool { @saved.value.work_on(which).was_ever_solved }
 
 pub fn show(wanted: Side) {
+  pointer.cancel()
   needle.put_down()
   finale.stop()
   @side = wanted

@@ -95,3 +95,13 @@ test "a finger sews, but not if it's interrupted or a second one joins it" {
   tab.finger_up()
   expect sewn_count(tab) == 1
 }
+
+test "flipping the cloth in the middle of a press calls the press off" {
+  tab = open_back()
+  drag(tab, "F3", "F6")
+  tab.point_at(css(".back"), 3.0, 3.5)
+  tab.pointer_down()
+  tab.press("f")
+  tab.pointer_up()
+  expect sewn_count(tab) == 1 and tab.count(css(".turned")) == 0
+}
