@@ -4,7 +4,7 @@
 
 .miniature polyline { fill: none; stroke: var(--gold); stroke-width: 1.2px; vector-effect: non-scaling-stroke }
 
-.silk { opacity: 0.42 }
+.silk { opacity: 0.5 }
 .bare .silk { opacity: 0.14 }
 .awake .silk { opacity: 1; transition: opacity 1.4s }
 .silk-hatchling { --body: #2f9e6e; --wing: #e8843c; --belly: #e9d58a }

@@ -14,9 +14,8 @@ pub view Shelf() {
         on.click={game.choose(dragon)}
       >
         <Miniature dragon={dragon} is_awake={is_awake}/>
-        <span>
-          {dragon.title} if is_awake { " ✓" }
-        </span>
+        <span>{dragon.title}</span>
+        if is_awake { <span class="tick">"✓"</span> }
       </button>
     }
   </div>
