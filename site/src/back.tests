@@ -1,4 +1,6 @@
 import test_tabs { css, open_tab }
+import ./dragons { Dragon }
+import ./weaver { weave }
 
 with test_tabs
 
@@ -20,6 +22,7 @@ test "the back is the mirror image of the front" {
   expect tab.attribute(css("#hole-I7"), "transform") == "translate(0 6)"
   expect tab.count(css(`.shadow[transform="translate(8 2) rotate(-153.43)"]`)) == 1
   expect tab.texts(css(`.rulers text[x="8"]`)) == ["A"]
+  expect tab.texts(css(`.rulers text[y="2"]`)) == ["3"]
 }
 
 test "each clue is shown in its place" {
@@ -34,4 +37,30 @@ test "each clue is shown in its place" {
     == "Square G1–H2, crossed by 0 of 1"
   expect tab.count(css(`.tint[x="1"][y="0"]`)) == 1
   expect tab.texts(css(".tally p")) == ["Reach 4", "Sewn 0 of 17"]
+}
+
+test "every dragon shows all of its puzzle's clues, and no others" {
+  set_time_limit(120s)
+  tab = open_tab("/")
+  var highest_count = 0
+  for dragon in Dragon.all {
+    tab.click(dragon.title)
+    tab.click("Flip to the back")
+    puzzle = weave(dragon, 1).puzzle
+    expect tab.count(css(".count, .length")) == puzzle.clues.size
+    for clue in puzzle.clues {
+      match clue {
+        :length(from, steps) => {
+          expect tab.texts(css("#hole-{puzzle.stitches[from].end.name()} .length")) == ["{steps}"]
+        }
+        :crossings(square, count) => {
+          (x, y) = (dragon.size - 2 - square.corner.column, square.corner.row)
+          expect tab.texts(css(".count[x='{x}.5'][y='{y}.5']")) == ["{count}"]
+          highest_count = max(highest_count, count)
+        }
+      }
+    }
+  }
+
+  expect highest_count > 1
 }

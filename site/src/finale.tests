@@ -78,6 +78,7 @@ test "a whole thread that breaks a clue doesn't wake the dragon" {
 test "a dragon stays solved on the shelf when it's given a new thread" {
   tab = solved_tab()
   tab.click("New puzzle")
+  sew(tab, ["F1 F3"])
   wait(20s)
-  expect tab.is_visible("Hatchling, solved") and sewn_count(tab) == 0 and not is_dragon_awake(tab)
+  expect tab.is_visible("Hatchling, solved") and sewn_count(tab) == 1 and not is_dragon_awake(tab)
 }

@@ -11,6 +11,7 @@ test "a drag sews a stitch, which uses up its bead and its ring" {
   expect (tab.count(css("#hole-B7 .bead")), tab.count(css("#hole-B7 .ring"))) == (0, 1)
   expect (tab.count(css("#hole-A4 .bead")), tab.count(css("#hole-A4 .ring"))) == (1, 0)
   expect tab.texts(css(".tally p")) == ["Reach 4", "Sewn 1 of 17"]
+  expect tab.count(css(`progress[value="1"][max="17"]`)) == 1
 }
 
 test "two clicks sew one too, and a click on the thread unpicks it" {

@@ -44,3 +44,11 @@ test "a hint is withdrawn when the stitches change under it" {
   tab.click("Undo")
   expect not tab.is_visible("Sew it for me")
 }
+
+test "a refusal is shown as a warning, and a hint isn't" {
+  tab = open_back()
+  sew(tab, ["F3 G7"])
+  expect tab.count(css(".note.warns")) == 1
+  tab.click("Hint")
+  expect tab.count(css(".note.warns")) == 0
+}
