@@ -1,6 +1,8 @@
 // Steps that the page tests share. They play the hatchling's first puzzle unless they say
 // otherwise.
-import test_tabs { BrowserTab, css, open_tab, wait }
+import test_tabs { BrowserTab, css, open_blank_tab, open_tab, wait }
+import ./dragons { Dragon }
+import ./thread { Link }
 
 // Its hidden stitches, from the hole where each goes down to the one where it comes up.
 pub const answer: List<Text> = [
@@ -10,6 +12,20 @@ pub const answer: List<Text> = [
 
 pub fn open_back() -> BrowserTab {
   tab = open_tab("/")
+  tab.click("Flip to the back")
+  wait(1s)
+  tab
+}
+
+// Opens the back of a saved game. Its text is spelled out, since that's what people's browsers
+// hold.
+pub fn open_saved(dragon: Dragon, links: [Link], number: Int = 1) -> BrowserTab {
+  sewn = links.map(link => "\{\"from\":{link.from},\"to\":{link.to}}").join(",")
+  work = "\{\"number\":{number},\"links\":[{sewn}]}"
+  tab = open_blank_tab()
+  tab.store(:local, "progress", "\{\"works\":\{\"{dragon.name}\":{work}}}")
+  tab.store(:local, "dragon", "\"{dragon.name}\"")
+  tab.visit("/")
   tab.click("Flip to the back")
   wait(1s)
   tab

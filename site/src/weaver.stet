@@ -20,6 +20,10 @@ pub fn weave(dragon: Dragon, number: Int) -> Sewing {
     }
   }
 
+  // Saved games rely on this seed. pinned.tests has what's woven from it.
+  claim before random.stream(seed, index) { seed == number and index == Int(dragon) }
+  claim random.stream.calls.size == 1
+
   var rng = random.stream(number, Int(dragon))
   bare = Sewing(dragon.bare_puzzle())
   tidy_links = links_in_reach(bare).filter(link => is_tidy(bare.puzzle, link))

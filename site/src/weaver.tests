@@ -107,13 +107,3 @@ test "each dragon's first puzzle has both kinds of clue" {
   clues = weave(each(Dragon.all), 1).puzzle.clues
   expect clues.any(clue => clue is :length(_, _)) and clues.any(clue => clue is :crossings(_, _))
 }
-
-// Saved games have only a puzzle's number, so a change to what's woven would spoil them.
-test "the puzzles are the ones that people have saved" {
-  fingerprints = Dragon.all.map(dragon => {
-    answer = weave(dragon, 1)
-    (answer.thread.links().sum(link => link.from * link.to), answer.puzzle.clues.size)
-  })
-
-  expect fingerprints == [(1039, 10), (4969, 13), (4778, 21), (8384, 25), (22263, 34)]
-}
