@@ -19,12 +19,35 @@ header p { margin-top: 0.4rem; color: var(--muted-foreground) }
 
 @media (max-width: 52rem) {
   main {
+    --hoop-size: min(100svh - 8.5rem, 100%);
     grid-template: "title" "table" "panel" / minmax(0, 38rem);
     padding: 1rem 0.5rem 2rem;
   }
 
-  .table { position: static }
+  .table { position: static; justify-self: center; width: var(--hoop-size) }
   .side { padding-inline: 0.4rem }
   header { padding-inline: 0.5rem; text-align: center }
   h1 { font-size: 1.6rem }
+}
+
+/* A short screen has no room for the title above the hoop. */
+@media (max-width: 52rem) and (max-height: 34rem) {
+  main {
+    --hoop-size: min(100svh - 1.5rem, 100%);
+    grid-template-areas: "table" "title" "panel";
+    padding-top: 0.75rem;
+  }
+}
+
+/* A phone that's held sideways has room for the panel beside it. */
+@media (min-width: 40rem) and (max-width: 52rem) and (max-height: 34rem) {
+  main {
+    --hoop-size: min(100svh - 1.5rem, 100vw - 20rem);
+    grid-template: "table title" auto "table panel" 1fr / var(--hoop-size) minmax(0, 23rem);
+    gap: 0.5rem;
+  }
+
+  .table { position: sticky; top: 0.75rem }
+  h1 { font-size: 1.35rem }
+  header p { display: none }
 }

@@ -1,4 +1,5 @@
-import test_tabs { css, open_tab, wait }
+import test_tabs { css, open_tab }
+import ./playing { open_back, open_saved, sew }
 
 with test_tabs
 
@@ -20,15 +21,34 @@ test "the keys are listed, and do nothing while the list is open" {
   expect tab.count(css("dialog")) == 0 and tab.count(css(".turned")) == 0
 }
 
-test "the whole hoop fits on the screen, and nothing spills sideways" {
-  (width, height) = each((340, 640), (390, 800), (844, 390), (900, 700), (1280, 720))
-  tab = open_tab("/")
+// These cover phones held either way, and lie on both sides of each point where the layout changes.
+const widths = [320, 340, 390, 568, 639, 640, 667, 768, 800, 832, 833, 844, 900, 1280]
+const heights = [320, 375, 380, 390, 544, 545, 640, 700, 720, 800, 1200]
+
+test "the whole hoop fits on the screen without scrolling, and nothing spills sideways" {
+  set_time_limit(120s)
+  width = each(widths)
+
+  // It has the longest name.
+  tab = open_saved(:serpent, [])
+  for height in heights {
+    tab.resize(width, height)
+    hoop = tab.bounding_box(css(".hoop"))
+    expect 0.0 <= hoop.x and hoop.x + hoop.width <= F64(width)
+    expect 0.0 <= hoop.y and hoop.y + hoop.height <= F64(height)
+    expect hoop.width >= F64(min(300, height - 64)) and (hoop.width - hoop.height).abs() < 0.5
+    expect not hoop.overlaps(tab.bounding_box(css(".side")))
+    expect not tab.overflows_horizontally(css("html"))
+  }
+}
+
+test "on a phone held sideways, the message is in view beside the hoop" {
+  (width, height) = each((667, 375), (800, 380), (844, 390))
+  tab = open_back()
   tab.resize(width, height)
-  tab.click("Flip to the back")
-  wait(1s)
-  hoop = tab.bounding_box(css(".hoop"))
-  expect 300.0 <= hoop.width <= F64(min(width, height))
-  expect not tab.overflows_horizontally(css("html"))
+  sew(tab, ["E5 E3"])
+  message = tab.bounding_box(css(".note p"))
+  expect 0.0 <= message.y and message.y + message.height <= F64(height)
 }
 
 test "clicking about at random breaks nothing" {
