@@ -1,5 +1,10 @@
 import test_tabs { BrowserTab, css }
-import ./playing { click_at, click_hole, drag, open_back, point_to, sewn_count, status }
+import ./dragons { Dragon }
+import ./playing {
+  click_at, click_hole, drag, open_back, open_saved, point_to, sew, sewn_count, status,
+}
+import ./sewing { Sewing }
+import ./weaver { weave }
 
 with test_tabs
 
@@ -25,6 +30,46 @@ test "a stitch that would close a loop early is refused, and the whole loop is d
 
   click_at(tab, 6.0, 5.0)
   expect tab.count(css(".loop")) == 0
+}
+
+// Each stretch of the answer whose last stitch is within reach of its first, short of the whole.
+fn early_loops_in(answer: Sewing) -> List<List<Int>> {
+  count = answer.puzzle.stitches.size
+  var loops = List<List<Int>>()
+  for first in 0..count {
+    onward = answer.thread.onward_from(first)
+    for size in 2..count {
+      if answer.puzzle.can_reach(Link { from: onward[size - 1], to: first }) {
+        loops.push(onward[..size])
+      }
+    }
+  }
+
+  loops
+}
+
+fn line_on_back(dragon: Dragon, stitch: Stitch) -> Text {
+  [stitch.start, stitch.end].map(hole => "{dragon.size - 1 - hole.column},{hole.row}").join(" ")
+}
+
+test "a long loop is drawn whole on every dragon, up to one that leaves out a single stitch" {
+  set_time_limit(120s)
+  dragon = each(Dragon.all)
+  answer = weave(dragon, 1)
+  front = answer.puzzle.stitches
+  size = each(5, front.size / 2, front.size - 1)
+  stitches = early_loops_in(answer).first_where(it => it.size == size) else panic("no such loop")
+  links = List.filled_by(size, at => Link { from: stitches[at], to: stitches[(at + 1) % size] })
+  behind = links.map(link => Stitch { start: front[link.from].end, end: front[link.to].start })
+  closing = behind[size - 1]
+
+  tab = open_saved(dragon, links[..size - 1])
+  sew(tab, ["{closing.start.name()} {closing.end.name()}"])
+  expect status(tab).ends_with("has only {size} of the {front.size} visible stitches.")
+  expect has_lines(tab, ".loop .in-front", stitches.map(it => line_on_back(dragon, front[it])))
+  expect has_lines(tab, ".loop .behind", behind[..size - 1].map(it => line_on_back(dragon, it)))
+  expect has_lines(tab, ".loop .closing", [line_on_back(dragon, closing)])
+  expect sewn_count(tab) == size - 1
 }
 
 test "a stitch back to its own start is a loop of one" {

@@ -1,5 +1,6 @@
 // A puzzle and the hidden stitches that a player has put in it. Every move goes through here.
 import ./grid { Hole, Stitch }
+import ./loops { follow }
 import ./puzzle { Clue, Puzzle }
 import ./thread { EarlyLoop, Link, Thread }
 
@@ -48,6 +49,25 @@ pub fn Sewing.sew(edit self, link: Link) {
     == (@puzzle.can_reach(link)
       and not others.is_reached(link.to)
       and others.early_loop(link) is none)
+
+  // The reason that's given is the first of these that's true.
+  spec hidden = (old @puzzle).hidden(link)
+  spec is_taken = any other in 0..others.next.size {
+    other != link.from and (old @thread.next)[other] == some(link.to)
+  }
+
+  spec closes_early = any links in 0..others.next.size - 1 {
+    follow(others.next, link.to, links) == some(link.from)
+  }
+
+  claim (fails Refusal.same_hole) == (hidden.start == hidden.end)
+  claim (fails Refusal.too_far(_))
+    == (hidden.start != hidden.end and hidden.length() > @puzzle.reach)
+  claim (fails Refusal.taken) == (@puzzle.can_reach(link) and is_taken)
+  claim (fails Refusal.early_loop(_)) == (@puzzle.can_reach(link) and not is_taken and closes_early)
+
+  // It comes with the stitch's true length, or the whole loop.
+  claim if fails Refusal.too_far(length) { length == hidden.length() }
   claim if fails Refusal.early_loop(stitches) { others.is_early_loop(stitches, link) }
 
   steps = @puzzle.hidden(link).length()
@@ -61,6 +81,9 @@ pub fn Sewing.sew(edit self, link: Link) {
 }
 
 fn without_link(take thread: Thread, from: Int) -> Thread {
+  require 0 <= from < thread.next.size
+  claim result.next == (old thread).next.with_item_at(from, none)
+
   thread.cut(from)
   thread
 }

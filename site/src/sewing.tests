@@ -1,3 +1,5 @@
+import random
+import ./dragons { Dragon }
 import ./grid { Square }
 import ./samples { box, sewn }
 
@@ -64,4 +66,54 @@ test "restoring a sewing's links gives the same sewing" {
 
 test "any links at all can be restored, and only they are sewn" (links: List<Link>) {
   expect Sewing.restored(box(3), links).thread.links().all(link => links.has(link))
+}
+
+// What the rules say of a move, worked out from a plain list with nothing from Thread or Puzzle.
+fn refusal_by_the_rules(puzzle: Puzzle, sewn_links: [Link], link: Link) -> Refusal? {
+  (down, up) = (puzzle.stitches[link.from].end, puzzle.stitches[link.to].start)
+  steps = (up.column - down.column).abs() + (up.row - down.row).abs()
+  others = sewn_links.filter(other => other.from != link.from)
+  if steps == 0 { return Refusal.same_hole }
+  if steps > puzzle.reach { return Refusal.too_far(steps) }
+  if others.any(other => other.to == link.to) { return Refusal.taken }
+
+  var walked: List<Int> = [link.to]
+  while walked.last() != link.from {
+    onward = try others.first_where(other => walked.last() == other.from)
+    walked.push(onward.to)
+  }
+
+  if walked.size < puzzle.stitches.size { Refusal.early_loop(walked) } else { none }
+}
+
+fn refusal_of(edit sewing: Sewing, link: Link) -> Refusal? {
+  sewing.sew(link) catch refusal { return refusal }
+  none
+}
+
+test "a long game on any dragon agrees with a plain list of links" (seed: u32, dragon: Dragon) {
+  puzzle = dragon.bare_puzzle()
+  count = puzzle.stitches.size
+  every_link = List.filled_by(count * count, at => Link { from: at / count, to: at % count })
+
+  // Most links are far too long, and wouldn't get a game anywhere.
+  nearby = every_link.filter(link => puzzle.hidden(link).length() <= puzzle.reach + 1)
+  var rng = random.new(seed), sewing = Sewing(puzzle), model = List<Link>()
+  for move in 0..500 {
+    link = nearby[rng.below(nearby.size)]
+    if move % 20 == 19 {
+      sewing.unpick(link.from)
+      model.retain(other => other.from != link.from)
+    } else {
+      expected = refusal_by_the_rules(puzzle, model, link)
+      expect refusal_of(edit sewing, link) == expected
+      if expected is none {
+        model = model.filter(other => other.from != link.from) + [link]
+      }
+    }
+
+    expect sewing.thread.links() == model.sorted_by(other => other.from)
+  }
+
+  expect Sewing.restored(puzzle, model) == sewing
 }
