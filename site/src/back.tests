@@ -1,5 +1,6 @@
 import test_tabs { css, open_tab }
 import ./dragons { Dragon }
+import ./playing { open_saved, place_on_back }
 import ./weaver { weave }
 
 with test_tabs
@@ -23,6 +24,19 @@ test "the back is the mirror image of the front" {
   expect tab.count(css(`.shadow[transform="translate(8 2) rotate(-153.43)"]`)) == 1
   expect tab.texts(css(`.rulers text[x="8"]`)) == ["A"]
   expect tab.texts(css(`.rulers text[y="2"]`)) == ["3"]
+}
+
+test "every dragon's holes are drawn where they belong, under their letters" {
+  dragon = each(Dragon.all)
+  tab = open_saved(dragon, [])
+  holes = Set.of(dragon.stitches().flat_map(stitch => [stitch.start, stitch.end]))
+  expect tab.count(css(".hole")) == holes.size
+  for hole in holes {
+    (x, y) = place_on_back(dragon, hole)
+    expect tab.attribute(css("#hole-{hole.name()}"), "transform") == "translate({x} {y})"
+    rulers = tab.texts(css(".rulers text[x='{x}']")) + tab.texts(css(".rulers text[y='{y}']"))
+    expect rulers.join("") == hole.name()
+  }
 }
 
 test "each clue is shown in its place" {

@@ -2,6 +2,7 @@
 // otherwise.
 import test_tabs { BrowserTab, css, open_blank_tab, open_tab, wait }
 import ./dragons { Dragon }
+import ./grid { Hole }
 import ./thread { Link }
 
 // Its hidden stitches, from the hole where each goes down to the one where it comes up.
@@ -19,12 +20,13 @@ pub fn open_back() -> BrowserTab {
 
 // Opens the back of a saved game. Its text is spelled out, since that's what people's browsers
 // hold.
-pub fn open_saved(dragon: Dragon, links: [Link], number: Int = 1) -> BrowserTab {
+pub fn open_saved(dragon: Dragon, links: [Link], number: Int = 1, has_touch: Bool = false) -> BrowserTab {
   sewn = links.map(link => "\{\"from\":{link.from},\"to\":{link.to}}").join(",")
   work = "\{\"number\":{number},\"links\":[{sewn}]}"
   tab = open_blank_tab()
   tab.store(:local, "progress", "\{\"works\":\{\"{dragon.name}\":{work}}}")
   tab.store(:local, "dragon", "\"{dragon.name}\"")
+  if has_touch { tab.add_touch_screen() }
   tab.visit("/")
   tab.click("Flip to the back")
   wait(1s)
@@ -34,6 +36,11 @@ pub fn open_saved(dragon: Dragon, links: [Link], number: Int = 1) -> BrowserTab 
 // Column A is at the right on the back, and the hatchling has nine.
 pub fn place_of(hole: Str) -> (F64, F64) {
   (F64(8 - (Int(hole[0]) - 65)), F64((hole[1..].to_int() else panic("{hole} has no row")) - 1))
+}
+
+// Where a hole is on the back of any dragon, worked out with nothing from layout.
+pub fn place_on_back(dragon: Dragon, hole: Hole) -> (F64, F64) {
+  (F64(dragon.size - 1 - hole.column), F64(hole.row))
 }
 
 pub fn point_to(tab: BrowserTab, hole: Str) {

@@ -1,5 +1,10 @@
-import test_tabs { css, open_blank_tab, wait }
-import ./playing { click_at, click_hole, drag, label_of, open_back, point_to, sewn_count, status }
+import test_tabs { BrowserTab, css, open_blank_tab, wait }
+import ./dragons { Dragon }
+import ./playing {
+  click_at, click_hole, drag, label_of, open_back, open_saved, place_on_back, point_to, sewn_count,
+  status,
+}
+import ./weaver { weave }
 
 with test_tabs
 
@@ -105,4 +110,65 @@ test "flipping the cloth in the middle of a press calls the press off" {
   tab.press("f")
   tab.pointer_up()
   expect sewn_count(tab) == 1 and tab.count(css(".turned")) == 0
+}
+
+type Device = mouse | finger
+
+// Presses at the first point and lets go at the last.
+fn stroke(tab: BrowserTab, device: Device, points: [(F64, F64)]) {
+  back = css(".back")
+  for at, (x, y) in points {
+    match device {
+      :mouse => {
+        tab.point_at(back, x, y)
+        if at == 0 { tab.pointer_down() }
+      }
+      :finger => if at == 0 { tab.finger_down(back, x, y) } else { tab.finger_move(back, x, y) }
+    }
+  }
+
+  if device == :mouse { tab.pointer_up() } else { tab.finger_up() }
+}
+
+test "drags and taps finish every dragon, by a mouse on a desk or a finger on a phone" {
+  set_time_limit(120s)
+  (dragon, device) = (each(Dragon.all), each(Device.all))
+  answer = weave(dragon, 1)
+
+  // Each step takes a real browser, so this leaves just a quarter to sew. aim.tests has every hole.
+  to_sew = answer.thread.links().filter(link => link.from % 4 == Int(device))
+  saved = answer.thread.links().filter(link => not to_sew.has(link))
+  tab = open_saved(dragon, saved, has_touch: device == :finger)
+  if device == :finger { tab.resize(667, 375) }
+  for at, link in to_sew {
+    hidden = answer.puzzle.hidden(link)
+    (from, to) = (place_on_back(dragon, hidden.start), place_on_back(dragon, hidden.end))
+    if at % 2 == 0 {
+      stroke(tab, device, [from, to])
+    } else {
+      stroke(tab, device, [from])
+      stroke(tab, device, [to])
+    }
+
+    expect label_of(tab, hidden.start.name()).contains("sewn to {hidden.end.name()}")
+  }
+
+  expect tab.is_visible("{dragon.title}, solved")
+}
+
+test "a finger that wobbles still taps, and one that goes farther drags" {
+  tab = open_saved(:hatchling, [], has_touch: true)
+  stroke(tab, :finger, [(3.0, 2.0), (3.3, 2.2)])
+  expect status(tab).starts_with("The needle is at F3.")
+
+  // E3 is the next hole along, so this is the shortest drag there is.
+  stroke(tab, :finger, [(3.2, 2.0), (3.8, 2.0)])
+  expect label_of(tab, "F3").contains("sewn to E3")
+}
+
+test "a drag from bare cloth sews nothing, even while an end is held" {
+  tab = open_back()
+  click_hole(tab, "F3")
+  drag(tab, "D6", "F6")
+  expect sewn_count(tab) == 0 and status(tab).starts_with("Drag from")
 }

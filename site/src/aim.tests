@@ -1,0 +1,48 @@
+import ./dragons { Dragon }
+import ./playing { place_on_back }
+import ./samples { box, sewn }
+import ./weaver { weave }
+
+// The point that the page works out for a press, which a browser puts at (x, y) of the viewBox.
+fn pressed_at(face: Face, x: F64, y: F64) -> Point {
+  [left, top, width, height] =
+    face.view_box().words().list().filter_map(word => word.to_float()) else panic("no viewBox")
+  face.point_at((x - left) / width, (y - top) / height)
+}
+
+test "a press on any hole of any dragon, or a little off it, aims at that hole" {
+  dragon = each(Dragon.all)
+  (answer, face) = (weave(dragon, 1), Face { size: dragon.size, side: :back })
+  for hole in answer.puzzle.holes() {
+    (x, y) = place_on_back(dragon, hole)
+    for (across, down) in [(0.0, 0.0), (0.4, 0.0), (-0.4, 0.0), (0.0, 0.4), (0.0, -0.4)] {
+      point = pressed_at(face, x + across, y + down)
+      expect target_at(answer, face, point) == :hole(hole)
+      expect hole_near(answer, face, point) == hole
+    }
+  }
+}
+
+test "every hidden stitch of a finished dragon has a place where a tap unpicks it" {
+  dragon = each(Dragon.all)
+  (answer, face) = (weave(dragon, each(1..=3)), Face { size: dragon.size, side: :back })
+  for link in answer.thread.links() {
+    hidden = answer.puzzle.hidden(link)
+    (from, to) = (place_on_back(dragon, hidden.start), place_on_back(dragon, hidden.end))
+    expect [0.3, 0.4, 0.5, 0.6, 0.7].any(part => {
+      point = pressed_at(face, from.0 + (to.0 - from.0) * part, from.1 + (to.1 - from.1) * part)
+      target_at(answer, face, point) == :thread(link.from)
+    })
+  }
+}
+
+test "a hole wins close by, then a thread, and then a hole that's farther off" {
+  // The one hidden stitch runs from C1, which is at (0, 0) on the back, down to C2.
+  (sewing, face) = (sewn(box(3), [(0, 2)]), Face { size: 3, side: :back })
+  corner = Hole { column: 2, row: 0 }
+  expect target_at(sewing, face, Point { x: 0.0, y: 0.4 }) == :hole(corner)
+  expect target_at(sewing, face, Point { x: 0.2, y: 0.45 }) == :thread(0)
+  expect target_at(sewing, face, Point { x: 0.3, y: 0.45 }) == :hole(corner)
+  expect target_at(sewing, face, Point { x: 0.0, y: -0.7 }) == :hole(corner)
+  expect target_at(sewing, face, Point { x: 0.0, y: -0.8 }) == :bare_cloth
+}
