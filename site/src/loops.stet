@@ -81,11 +81,24 @@ pub proof fn joining_makes_no_loop(next: [Int?], from: Int, to: Int) {
 }
 
 // A walk along some of a thread's links is a walk along the whole thread.
-pub proof fn walk_is_kept(part: [Int?], whole: [Int?], start: Int, links: Int) {
+proof fn walk_is_kept(part: [Int?], whole: [Int?], start: Int, links: Int) {
   require part.size == whole.size
   require every at in 0..part.size { part[at] is none or part[at] == whole[at] }
   claim follow(part, start, links) is none
     or follow(whole, start, links) == follow(part, start, links)
 
   if links > 0 { walk_is_kept(part, whole, start, links - 1) }
+}
+
+// So if the whole thread has no early loop, adding one of its links to a part closes none.
+pub proof fn part_closes_no_loop(part: [Int?], whole: [Int?], from: Int, to: Int) {
+  require part.size == whole.size and has_no_early_loop(whole)
+  require every at in 0..part.size { part[at] is none or part[at] == whole[at] }
+  require 0 <= from < whole.size and whole[from] == some(to)
+  claim every links in 0..part.size - 1 { follow(part, to, links) != some(from) }
+
+  prove every links in 0..part.size - 1 { follow(part, to, links) != some(from) } by {
+    walk_is_kept(part, whole, to, links)
+    follow_on(whole, from, 1, to, links)
+  }
 }

@@ -20,7 +20,12 @@ pub fn open_back() -> BrowserTab {
 
 // Opens the back of a saved game. Its text is spelled out, since that's what people's browsers
 // hold.
-pub fn open_saved(dragon: Dragon, links: [Link], number: Int = 1, has_touch: Bool = false) -> BrowserTab {
+pub fn open_saved(
+  dragon: Dragon,
+  links: [Link],
+  number: Int = 1,
+  has_touch: Bool = false,
+) -> BrowserTab {
   sewn = links.map(link => "\{\"from\":{link.from},\"to\":{link.to}}").join(",")
   work = "\{\"number\":{number},\"links\":[{sewn}]}"
   tab = open_blank_tab()

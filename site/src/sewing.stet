@@ -23,15 +23,49 @@ pub fn Sewing.new(take puzzle: Puzzle) -> Sewing {
 
 // The links may have come from storage, so any that break a rule are left out.
 pub fn Sewing.restored(take puzzle: Puzzle, links: [Link]) -> Sewing {
+  claim result.puzzle == old puzzle
+
+  // Nothing is sewn that wasn't saved.
+  claim every from, following in result.thread.next {
+    if following is some(to) { links.has(Link { from, to }) }
+  }
+
+  // If they're the links of a legal game, in any order, that game comes back whole.
+  claim every game: Sewing {
+    if game.puzzle == old puzzle and are_links_of(links, game.thread) {
+      result.thread.next == game.thread.next
+    }
+  }
+
   count = puzzle.stitches.size
   var sewing = Sewing(puzzle)
-  for link in links {
+  for at, link in links {
+    invariant every game: Sewing {
+      if game.puzzle == old puzzle and are_links_of(links, game.thread) {
+        sewing.thread.is_part_of(game.thread)
+          and every done in links[..at] { sewing.thread.next[done.from] == some(done.to) }
+      }
+    }
+
     if 0 <= link.from < count and 0 <= link.to < count {
       sewing.sew(link) catch _ { continue }
     }
   }
 
   sewing
+}
+
+// Whether these are all of the thread's links, and no others.
+pub spec fn are_links_of(links: [Link], thread: Thread) -> Bool {
+  (every link in links { thread.next.get(link.from) == some(some(link.to)) })
+    and every from, following in thread.next {
+      if following is some(to) { links.has(Link { from, to }) }
+    }
+}
+
+// The page saves a game, and keeps each step for Undo, as its links.
+pub proof fn saved_game_comes_back(game: Sewing) {
+  claim Sewing.restored(game.puzzle, game.thread.links()) == game
 }
 
 // Sews a hidden stitch, in place of any that left the same hole.
@@ -69,6 +103,23 @@ pub fn Sewing.sew(edit self, link: Link) {
   // It comes with the stitch's true length, or the whole loop.
   claim if fails Refusal.too_far(length) { length == hidden.length() }
   claim if fails Refusal.early_loop(stitches) { others.is_early_loop(stitches, link) }
+
+  // Nobody is stopped on the way to a legal game, whatever order they sew it in.
+  claim every goal: Sewing {
+    if goal.puzzle == @puzzle
+        and (old @thread).is_part_of(goal.thread)
+        and goal.thread.next[link.from] == some(link.to) {
+      succeeds
+    }
+  }
+
+  prove every goal: Sewing {
+    if others.is_part_of(goal.thread) and goal.thread.next[link.from] == some(link.to) {
+      not closes_early
+    }
+  } by {
+    loops.part_closes_no_loop(others.next, goal.thread.next, link.from, link.to)
+  }
 
   steps = @puzzle.hidden(link).length()
   if steps == 0 { fail Refusal.same_hole }

@@ -74,11 +74,7 @@ proof fn answer_stays_possible(sewing: Sewing, answer: Sewing, from: Int) {
   claim possible_links(sewing).has(link)
 
   prove is_in_reach(sewing, link)
-  prove every links in 0..size - 1 { follow(sewing.thread.next, link.to, links) != some(from) } by {
-    loops.walk_is_kept(sewing.thread.next, answer.thread.next, link.to, links)
-    loops.follow_on(answer.thread.next, from, 1, link.to, links)
-  }
-
+  loops.part_closes_no_loop(sewing.thread.next, answer.thread.next, from, link.to)
   prove every clue in sewing.puzzle.clues {
     if clue is :crossings(square, count) and sewing.puzzle.hidden(link).crosses(square) {
       sewing.puzzle.crossings(sewing.thread, square) < count

@@ -37,12 +37,26 @@ pub fn Thread.is_reached(self, stitch: Int) -> Bool { @next.has(some(stitch)) }
 pub fn Thread.is_complete(self) -> Bool { @next.all(to => to is not none) }
 
 pub fn Thread.links(self) -> List<Link> {
+  claim every link in result {
+    0 <= link.from < @next.size and @next[link.from] == some(link.to)
+  }
+
+  claim every from, following in @next {
+    if following is some(to) { result.has(Link { from, to }) }
+  }
+
   var links = List<Link>()
   for from, following in @next {
     if following is some(to) { links.push(Link { from, to }) }
   }
 
   links
+}
+
+// Whether every link of this thread is in the other too.
+pub spec fn Thread.is_part_of(self, whole: Thread) -> Bool {
+  @next.size == whole.next.size
+    and every from in 0..@next.size { @next[from] is none or @next[from] == whole.next[from] }
 }
 
 // The stitches that the thread sews from `first` onward, until it runs out or has sewn them all.

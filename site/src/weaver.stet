@@ -12,6 +12,7 @@ import ./thread { Link }
 // Returns the puzzle with its answer sewn.
 pub fn weave(dragon: Dragon, number: Int) -> Sewing {
   claim result.is_solved()
+  claim result.puzzle.stitches == dragon.stitches() and result.puzzle.reach == dragon.reach
 
   // The puzzle has no other answer.
   claim every other: Sewing {
@@ -46,6 +47,8 @@ fn is_tidy(puzzle: Puzzle, link: Link) -> Bool {
 
 // Sews at random where there's least choice. It gives none at a dead end.
 fn random_route(take sewing: Sewing, links: [Link], edit rng: Rng) -> Sewing? {
+  claim if result is some(route) { route.puzzle == (old sewing).puzzle }
+
   var choices = in_trial_order(sewing.puzzle, links, edit rng)
   while not sewing.thread.is_complete() {
     link = try choices.min_by(it => freedom(choices, it))
@@ -129,6 +132,7 @@ fn fewest_clues(route: Sewing, take clues: List<Clue>, rounds: Int) -> List<Clue
 }
 
 fn deduce_from(bare: Puzzle, clues: List<Clue>, rounds: Int) -> Sewing {
+  claim result.puzzle == Puzzle { ..bare, clues }
   claim every other: Sewing {
     if other.puzzle == result.puzzle and other.is_solved() { finishes(other, result) }
   }
