@@ -14,9 +14,11 @@ pub data Stitch { start: Hole, end: Hole }
 
 // Embroiderers count holes, so a length is the steps across plus the steps up or down.
 pub fn Stitch.length(self) -> Int {
+  spec across = max(@start.column, @end.column) - min(@start.column, @end.column)
+  spec down = max(@start.row, @end.row) - min(@start.row, @end.row)
+  claim result == across + down
+
   // So a stitch that's within reach by this count is within it by a ruler too.
-  spec across = @end.column - @start.column
-  spec down = @end.row - @start.row
   claim result >= 0 and across * across + down * down <= result * result
   claim (result == 0) == (@start == @end)
 

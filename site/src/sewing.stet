@@ -152,6 +152,11 @@ pub fn Sewing.has_free_start(self, hole: Hole) -> Bool {
 }
 
 pub fn Sewing.broken_clues(self) -> List<Clue> {
+  claim every clue in result { @puzzle.clues.has(clue) }
+  claim every clue in @puzzle.clues {
+    result.has(clue) == (@puzzle.verdict(@thread, clue) == :broken)
+  }
+
   @puzzle.clues.filter(clue => @puzzle.verdict(@thread, clue) == :broken)
 }
 

@@ -132,3 +132,17 @@ proof fn square_is_right(sewing: Sewing, answer: Sewing, square: Square, link: L
 
   pigeonhole(ends, from => true_link(answer, from), crossing)
 }
+
+// A player who has made no mistake never sees a clue turn red.
+pub proof fn right_stitches_break_no_clue(sewing: Sewing, answer: Sewing) {
+  require finishes(answer, sewing)
+  claim sewing.broken_clues().is_empty()
+
+  prove every clue in sewing.puzzle.clues {
+    sewing.puzzle.verdict(sewing.thread, clue) != :broken
+  } by {
+    if clue is :crossings(square, _) {
+      crossings_add_up(sewing, answer, square, sewing.thread.next.size)
+    }
+  }
+}

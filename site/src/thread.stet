@@ -30,11 +30,23 @@ pub fn Thread.new(stitch_count: Size) -> Thread {
   Thread { next: List<Int?>.filled(stitch_count, none) }
 }
 
-pub fn Thread.has(self, link: Link) -> Bool { @next[link.from] == some(link.to) }
+pub fn Thread.has(self, link: Link) -> Bool {
+  claim result == (@next.get(link.from) == some(some(link.to)))
 
-pub fn Thread.is_reached(self, stitch: Int) -> Bool { @next.has(some(stitch)) }
+  @next[link.from] == some(link.to)
+}
 
-pub fn Thread.is_complete(self) -> Bool { @next.all(to => to is not none) }
+pub fn Thread.is_reached(self, stitch: Int) -> Bool {
+  claim result == any from in 0..@next.size { @next[from] == some(stitch) }
+
+  @next.has(some(stitch))
+}
+
+pub fn Thread.is_complete(self) -> Bool {
+  claim result == every from in 0..@next.size { @next[from] is not none }
+
+  @next.all(to => to is not none)
+}
 
 pub fn Thread.links(self) -> List<Link> {
   claim every link in result {
@@ -44,6 +56,8 @@ pub fn Thread.links(self) -> List<Link> {
   claim every from, following in @next {
     if following is some(to) { result.has(Link { from, to }) }
   }
+
+  claim every at in 1..result.size { result[at - 1].from < result[at].from }
 
   var links = List<Link>()
   for from, following in @next {
@@ -77,6 +91,10 @@ pub fn Thread.onward_from(self, first: Int) -> List<Int> {
 
 // The stitches that the thread sews on its way to `last`, with that one at the end.
 pub fn Thread.leading_to(self, last: Int) -> List<Int> {
+  claim 1 <= result.size <= @next.size and result[result.size - 1] == last
+  claim every at in 1..result.size { @next.get(result[at - 1]) == some(some(result[at])) }
+  claim result.size == @next.size or not @is_reached(result[0])
+
   var stitches: List<Int> = [last]
   while stitches.size < @next.size { stitches.insert(0, @next.find(some(stitches[0])) else break) }
 
