@@ -1,4 +1,5 @@
 // The cloth's holes and squares, and how a straight thread lies over them.
+import ./crossing { Spot, is_inside }
 
 // Columns are known by their letters, so a cloth has at most 26 holes each way.
 type Line = Int where 0 <= it < 26
@@ -28,6 +29,8 @@ pub fn Stitch.length(self) -> Int {
 // Whether the thread passes through the inside of the square. Running along one of its edges, or
 // touching a corner, doesn't count.
 pub fn Stitch.crosses(self, square: Square) -> Bool {
+  claim result == any spot: Spot { is_inside(self, spot, square) }
+
   Hole { column, row } = square.corner
   spans_column = min(@start.column, @end.column) <= column < max(@start.column, @end.column)
   spans_row = min(@start.row, @end.row) <= row < max(@start.row, @end.row)
@@ -40,7 +43,16 @@ pub fn Stitch.crosses(self, square: Square) -> Bool {
     @side_of(column, row + 1),
     @side_of(column + 1, row + 1),
   ]
-  sides.any(side => side < 0) and sides.any(side => side > 0)
+  is_cut = sides.any(side => side < 0) and sides.any(side => side > 0)
+  prove if is_cut {
+    any spot: Spot { is_inside(self, spot, square) }
+  } by {
+    cases @start.column < @end.column
+    cases @start.row < @end.row
+    crossing.overlap_is_inside(self, square)
+  }
+
+  is_cut
 }
 
 // Whether the thread runs right over a hole that lies between its two ends.
