@@ -1,6 +1,7 @@
 // Picks the most useful thing to tell a player who's stuck.
-import ./deduction { Deduction, Obstacle, deductions, links_in_reach, obstacle }
+import ./deduction { Deduction, Obstacle, deductions, is_in_reach, links_in_reach, obstacle }
 import ./sewing { Sewing }
+import ./soundness { finishes }
 import ./thread { Link, Thread }
 
 // `obstacles` has what rules out the other links that a player might have tried, each kind once.
@@ -9,11 +10,30 @@ pub type Hint = mistake(Link) | forced(deduction: Deduction, obstacles: List<Obs
 // Nothing can be deduced from a wrong stitch, so a mistake comes first. After that comes the
 // deduction that takes the least thought.
 pub fn hint_for(sewing: Sewing, answer: Thread) -> Hint? {
+  require answer.next.size == sewing.thread.next.size
+
+  // A mistake is pointed out whenever there is one, and a right stitch is never called wrong.
+  claim (result is some(:mistake(_))) == not sewing.thread.is_part_of(answer)
+  claim if result is some(:mistake(link)) { sewing.thread.has(link) and not answer.has(link) }
+
+  // A stitch that's suggested starts from a loose end, and is in every answer that's still open.
+  claim if result is some(:forced(deduction, _)) {
+    is_in_reach(sewing, deduction.link) and every solved: Sewing {
+      if finishes(solved, sewing) { solved.thread.has(deduction.link) }
+    }
+  }
+
   if sewing.thread.links().first_where(link => not answer.has(link)) is some(link) {
     return Hint.mistake(link)
   }
 
   easiest = try deductions(sewing).min_by(it => ruled_out(sewing, it).sum(kind => kind.effort))
+  prove every solved: Sewing {
+    if finishes(solved, sewing) { solved.thread.has(easiest.link) }
+  } by {
+    soundness.deductions_are_right(sewing, solved)
+  }
+
   found = ruled_out(sewing, easiest)
   Hint.forced(easiest, Obstacle.all.filter(kind => found.has(kind)))
 }

@@ -25,11 +25,20 @@ test "hints alone solve every dragon" {
   expect follow_hints(Sewing(answer.puzzle), answer.thread).is_solved()
 }
 
-test "they lead to the answer from any mix of right and wrong stitches" (seed: u32) {
-  set_time_limit(120s)
-  answer = weave(:hatchling, seed)
+fn is_led_to_answer(dragon: Dragon, seed: u32) -> Bool {
+  answer = weave(dragon, seed)
   var rng = random.new(seed)
   tried =
     rng.sample(answer.thread.links(), 6) + rng.sample(links_in_reach(Sewing(answer.puzzle)), 6)
-  expect follow_hints(Sewing.restored(answer.puzzle, tried), answer.thread).is_solved()
+  follow_hints(Sewing.restored(answer.puzzle, tried), answer.thread).is_solved()
+}
+
+test "they lead to the answer from any mix of right and wrong stitches" (seed: u32) {
+  set_time_limit(120s)
+  expect is_led_to_answer(:hatchling, seed)
+}
+
+test "they do on the larger dragons' later puzzles too" {
+  set_time_limit(120s)
+  expect is_led_to_answer(each(Dragon.all), each(u32(2), 3, 4, 5))
 }
