@@ -1,0 +1,131 @@
+import random
+import test_tabs { BrowserTab, css, open_tab }
+import ./playing { label_of, open_back, open_saved, sew, sewn_count }
+import ./weaver { weave }
+
+with test_tabs
+
+// What the page should remember of one dragon, in plain lists. A stitch is written as "F1 F3".
+data Cloth { number: Int = 1, stitches: List<Text> = [] }
+data Memory { earlier: List<List<Text>> = [], later: List<List<Text>> = [] }
+
+type Move = sew | unpick | undo | redo | start_over | new_puzzle | other_dragon | reload
+
+// Sewing comes up most, so that there's something to lose.
+const moves: List<Move> = Move.all + [Move.sew, :sew, :sew, :sew, :undo, :undo, :redo]
+
+// No two of these share a ring or make a loop, on either dragon, so each is always accepted.
+const legal: List<Text> = ["C2 C4", "C2 F1", "F1 E3", "A3 C2"]
+
+fn shown_stitches(tab: BrowserTab) -> List<Text> {
+  shown = legal.filter(stitch => label_of(tab, stitch[..2]).contains("sewn to {stitch[3..]}"))
+  expect sewn_count(tab) == shown.size
+  shown.sorted()
+}
+
+fn show_back(tab: BrowserTab) {
+  if tab.is_visible("Flip to the back") { tab.click("Flip to the back") }
+}
+
+fn Cloth.change_to(edit self, stitches: [Text], edit memory: Memory) {
+  if stitches.sorted() == @stitches { return }
+  memory = Memory { earlier: memory.earlier + [@stitches] }
+  @stitches = stitches.sorted()
+}
+
+test "sewing, Undo, new puzzles, changing dragons and reloading agree with plain lists" {
+  set_time_limit(120s)
+  titles = ["Hatchling", "Sea Serpent"]
+  tab = open_back()
+  var rng = random.new(each(1..=4))
+  var cloths = [Cloth {}, Cloth {}], current = 0, memory = Memory {}
+  for _ in 0..60 {
+    stitch = legal[rng.below(legal.size)]
+    bead = stitch[..2]
+    edit cloth = cloths[current]
+    others = cloth.stitches.filter(it => not it.starts_with(bead))
+    match moves[rng.below(moves.size)] {
+      :sew => {
+        sew(tab, [stitch])
+        cloth.change_to(others + [stitch], edit memory)
+      }
+      :unpick => {
+        tab.press_in(css("#hole-{bead}"), "backspace")
+        cloth.change_to(others, edit memory)
+      }
+      :undo => {
+        tab.press("ctrl+z")
+        if memory.earlier.pop() is some(it) { memory.later.push(replace(edit cloth.stitches, it)) }
+      }
+      :redo => {
+        tab.press("ctrl+shift+z")
+        if memory.later.pop() is some(it) { memory.earlier.push(replace(edit cloth.stitches, it)) }
+      }
+      :start_over => {
+        if not cloth.stitches.is_empty() { tab.click("Start over") }
+        cloth.change_to([], edit memory)
+      }
+      :new_puzzle => {
+        tab.click("New puzzle")
+        if not cloth.stitches.is_empty() { tab.click("Leave it") }
+        cloth = Cloth { number: cloth.number + 1 }
+        memory = Memory {}
+      }
+      :other_dragon => {
+        current = 1 - current
+        tab.click(titles[current])
+        memory = Memory {}
+      }
+      :reload => {
+        tab.reload()
+        memory = Memory {}
+      }
+    }
+
+    show_back(tab)
+    expect tab.texts(css(".tally h2")) == ["{titles[current]} no. {cloths[current].number}"]
+    expect shown_stitches(tab) == cloths[current].stitches
+    expect tab.is_disabled("Undo") == memory.earlier.is_empty()
+    expect tab.is_disabled("Redo") == memory.later.is_empty()
+  }
+}
+
+test "a save keeps what another tab has just sewn on another dragon, even unheard" {
+  tab = open_back()
+  saved = `{"works":{"serpent":{"number":3,"links":[{"from":1,"to":3}]}}}`
+  tab.store(:local, "progress", saved, is_heard: false)
+  sew(tab, ["F1 F3"])
+  tab.reload()
+  expect label_of(tab, "F1").contains("sewn to F3")
+  tab.click("Sea Serpent")
+  expect tab.texts(css(".tally h2")) == ["Sea Serpent no. 3"] and sewn_count(tab) == 1
+}
+
+test "a save that can't be read gives a fresh cloth, and is put aside" {
+  damaged = each(`{"works":{"hatch`, `{"works":{"hatchling":{"number":0}}}`)
+  tab = open_tab("/")
+  tab.store(:local, "progress", damaged)
+  tab.reload()
+  show_back(tab)
+  sew(tab, ["F1 F3"])
+  expect tab.texts(css(".tally h2")) == ["Hatchling no. 1"] and sewn_count(tab) == 1
+  expect tab.stored(:local, "progress.unread") == damaged
+}
+
+test "a solved dragon leads on to the next that sleeps, and the last to a new thread" {
+  set_time_limit(120s)
+  tab = open_saved(:wyvern, [])
+  route = [Dragon.wyvern, :firedrake, :hatchling, :serpent, :elder]
+  for at, sleeper in route {
+    answer = weave(sleeper, 1)
+    hidden = answer.thread.links().map(link => answer.puzzle.hidden(link))
+    show_back(tab)
+    sew(tab, hidden.map(it => "{it.start.name()} {it.end.name()}"))
+    if route.get(at + 1) is some(next) { tab.click("Next: {next.title}") }
+  }
+
+  tab.click("All five woken! Hide a new thread")
+  tab.reload()
+  expect tab.texts(css(".tally h2")) == ["Elder no. 2"] and sewn_count(tab) == 0
+  expect tab.count(css(".tick")) == 5
+}
