@@ -39,3 +39,20 @@ test "flipping the cloth puts the needle down" {
   sew(tab, ["F3"])
   expect sewn_count(tab) == 0 and status(tab).starts_with("The needle is at F3.")
 }
+
+test "each arrow goes its own way, and stays put at the edge" {
+  (key, reached) = each(("left", "H4"), ("right", "E3"), ("up", "F1"), ("down", "F6"))
+  tab = open_back()
+  tab.press_in(css("#hole-F3"), key)
+  expect tab.is_focused(css("#hole-{reached}"))
+  tab.press_in(css("#hole-F1"), "up")
+  expect tab.is_focused(css("#hole-F1"))
+}
+
+test "keys that are held with Ctrl or Alt are left to the browser" {
+  tab = open_back()
+  sew(tab, ["F3 F6"])
+  tab.press_in(css("#hole-F3"), each("alt+left", "ctrl+delete", "meta+enter"))
+  expect tab.is_focused(css("#hole-F3")) and sewn_count(tab) == 1
+  expect status(tab).starts_with("Join each bead")
+}

@@ -11,6 +11,14 @@ pub type Notice = no_bead(Hole) | no_ring(Hole) | refused(link: Link, refusal: R
 pub var held: Int? = none
 pub var notice: Notice? = none
 
+// Both name stitches by number, so neither may outlast the puzzle or the side that it was about.
+tested claim if @held is some(stitch) {
+  game.side == :back and 0 <= stitch < game.sewing.puzzle.stitches.size
+}
+
+// A hint that's showing is still true of the cloth.
+tested claim if @notice is some(:hint(shown)) { game.next_hint() == shown }
+
 pub fn put_down() {
   @held = none
   @notice = none
