@@ -70,6 +70,7 @@ test "every dragon shows all of its puzzle's clues, and no others" {
         :crossings(square, count) => {
           (x, y) = (dragon.size - 2 - square.corner.column, square.corner.row)
           expect tab.texts(css(".count[x='{x}.5'][y='{y}.5']")) == ["{count}"]
+          expect tab.count(css(".tint[x='{x}'][y='{y}']")) == 1
           highest_count = max(highest_count, count)
         }
       }

@@ -69,7 +69,7 @@ test "a long loop is drawn whole on every dragon, up to one that leaves out a si
   expect has_lines(tab, ".loop .in-front", stitches.map(it => line_on_back(dragon, front[it])))
   expect has_lines(tab, ".loop .behind", behind[..size - 1].map(it => line_on_back(dragon, it)))
   expect has_lines(tab, ".loop .closing", [line_on_back(dragon, closing)])
-  expect sewn_count(tab) == size - 1
+  expect tab.is_visible(css(".loop .closing polyline")) and sewn_count(tab) == size - 1
 }
 
 test "a stitch back to its own start is a loop of one" {
@@ -91,6 +91,25 @@ test "the needle shows its reach, the free rings in it, and the strand behind it
   }
 
   expect has_lines(tab, ".strand", ["3,2 0,1", "0,1 0,4", "0,4 3,5"])
+}
+
+test "a dragon with a longer reach shows it, states it and keeps to it" {
+  // The ring at J5 is 5 steps from F4, and the one at C7 is 6.
+  tab = open_saved(:elder, [])
+  sew(tab, ["F4"])
+  expect status(tab).contains("up to 5 steps away")
+  expect tab.attribute(css(".diamond"), "points") == "0,-5 5,0 0,5 -5,0"
+  expect tab.count(css("#hole-J5.offered")) == 1 and tab.count(css("#hole-C7.offered")) == 0
+
+  tab.point_at(css(".back"), 3.0, 4.0)
+  expect tab.texts(css(".steps text")) == ["5 steps"] and tab.count(css(".too-far")) == 0
+  tab.point_at(css(".back"), 10.0, 6.0)
+  expect tab.texts(css(".too-far text")) == ["6 steps"]
+
+  sew(tab, ["C7"])
+  expect status(tab) == "C7 is 6 steps away, and the reach is only 5." and sewn_count(tab) == 0
+  sew(tab, ["F4 J5"])
+  expect sewn_count(tab) == 1
 }
 
 test "a length clue narrows the reach to that length" {

@@ -14,6 +14,10 @@ fn gold_count(tab: BrowserTab) -> Int { tab.count(css(".front .gold")) }
 
 fn is_dragon_awake(tab: BrowserTab) -> Bool { tab.count(css(".front.awake")) == 1 }
 
+fn tip_of(tab: BrowserTab, axis: Str) -> F64 {
+  tab.attribute(css(".tip circle"), axis)?.to_float() else panic("the needle has no {axis}")
+}
+
 test "the last stitch turns the cloth over, and the dragon is sewn again and wakes" {
   tab = solved_tab()
   expect status(tab).starts_with("That's the whole thread.") and tab.count(css(".turned")) == 1
@@ -64,6 +68,39 @@ test "undoing the last stitch calls the show off, before it starts or part way" 
   expect gold_count(tab) == 17 and not is_dragon_awake(tab)
 }
 
+test "so does unpicking one in another tab" {
+  other = open_back()
+  tab = solved_tab()
+  other.press_in(css("#hole-F1"), "delete")
+  wait(20s)
+  expect tab.count(css(".turned")) == 1 and sewn_count(tab) == 16
+}
+
+test "redoing the last stitch puts the show on again" {
+  tab = solved_tab()
+  tab.click("Undo")
+  tab.click("Redo")
+  expect status(tab).starts_with("That's the whole thread.")
+  wait(1500ms)
+  expect tab.count(css(".turned")) == 0 and gold_count(tab) == 0
+}
+
+test "the needle travels along each stitch, and waits while the tab is hidden" {
+  tab = solved_tab()
+  wait(13s)
+  tab.click("Sew it again")
+  wait(250ms)
+
+  // The first stitch goes from (0, 2) to (2, 1).
+  (x, y) = (tip_of(tab, "cx"), tip_of(tab, "cy"))
+  expect 0.0 < x < 2.0 and (y - (2.0 - x / 2.0)).abs() < 0.001
+  tab.hide()
+  wait(20s)
+  tab.show()
+  wait(200ms)
+  expect 1 <= gold_count(tab) <= 2 and not is_dragon_awake(tab)
+}
+
 test "a whole thread that breaks a clue doesn't wake the dragon" {
   tab = open_back()
   sew(tab, [
@@ -73,6 +110,10 @@ test "a whole thread that breaks a clue doesn't wake the dragon" {
   wait(20s)
   expect sewn_count(tab) == 17 and tab.count(css(".turned")) == 1 and not is_dragon_awake(tab)
   expect status(tab) == "The square G1–H2 should have 1 thread across it, but has 0."
+
+  // It's still work that a new puzzle would throw away.
+  tab.click("New puzzle")
+  expect tab.is_visible("Leave this puzzle?") and not tab.is_visible("Hatchling, solved")
 }
 
 test "a dragon stays solved on the shelf when it's given a new thread" {

@@ -2,6 +2,45 @@ import random
 import ./dragons { Dragon }
 import ./weaver { weave }
 
+// What goes wrong if a player does try this link.
+fn harm_of_trying(take sewing: Sewing, link: Link) -> Obstacle? {
+  (puzzle, hidden) = (copy sewing.puzzle, sewing.puzzle.hidden(link))
+  if puzzle.clues.any(
+    clue => clue is :length(from, steps) and from == link.from and steps != hidden.length()
+  ) {
+    return :wrong_length
+  }
+
+  crossing = sewing.thread.links().map(it => puzzle.hidden(it)) + [hidden]
+  if puzzle.clues.any(
+    clue => clue is :crossings(square, count) and crossing.count(it => it.crosses(square)) > count
+  ) {
+    return :full_square
+  }
+
+  sewing.sew(link) catch _ { return :early_loop }
+  none
+}
+
+// A hint says what "any other" stitch would do, so this tries them all.
+fn harms_of_rivals(sewing: Sewing, deduction: Deduction) -> List<Obstacle> {
+  var harms = List<Obstacle>()
+  for rival in links_in_reach(sewing) {
+    harm = harm_of_trying(sewing, rival)
+    is_rival = match deduction.reason {
+      :only_way_out => rival.from == deduction.link.from and rival != deduction.link
+      :only_way_in => rival.to == deduction.link.to and rival != deduction.link
+      :square_needs_it(square) => sewing.puzzle.hidden(rival).crosses(square) and harm is not none
+    }
+
+    if is_rival {
+      harms.push(harm else panic("the hint says that a good stitch is ruled out"))
+    }
+  }
+
+  Obstacle.all.filter(kind => harms.has(kind))
+}
+
 // Takes hints until there are none, and checks each against the answer.
 fn follow_hints(take sewing: Sewing, answer: Thread) -> Sewing {
   loop {
@@ -11,7 +50,8 @@ fn follow_hints(take sewing: Sewing, answer: Thread) -> Sewing {
         expect not answer.has(link)
         sewing.unpick(link.from)
       }
-      :forced(deduction, _) => {
+      :forced(deduction, obstacles) => {
+        expect obstacles == harms_of_rivals(sewing, deduction)
         expect answer.has(deduction.link) and not sewing.thread.has(deduction.link)
         sewing.sew(deduction.link)
       }

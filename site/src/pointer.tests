@@ -172,3 +172,11 @@ test "a drag from bare cloth sews nothing, even while an end is held" {
   drag(tab, "D6", "F6")
   expect sewn_count(tab) == 0 and status(tab).starts_with("Drag from")
 }
+
+test "the right button doesn't pick up the needle" {
+  tab = open_back()
+  tab.right_click(css("#hole-F3"))
+  expect status(tab).starts_with("Drag from")
+  tab.click(css("#hole-F3"))
+  expect status(tab).starts_with("The needle is at F3.")
+}
