@@ -38,6 +38,8 @@ pub proof fn overlap_is_inside(stitch: Stitch, square: Square) {
   spec spot = Spot { part: 2 * max(columns * down, rows * across) + 1, whole: 2 * across * down }
   lands_in_band(stitch.start.column, stitch.end.column, square.corner.column, down, spot)
   lands_in_band(stitch.start.row, stitch.end.row, square.corner.row, across, spot)
+
+  // So this is the spot that the claim asks for.
   prove is_inside(stitch, spot, square)
 }
 
@@ -49,6 +51,4 @@ proof fn lands_in_band(from: Int, to: Int, line: Int, scale: Int, spot: Spot) {
   require 2 * bands * scale < spot.part < 2 * (bands + 1) * scale
 
   claim 0 <= spot.part <= spot.whole and is_in_band(from, to, spot, line)
-
-  prove bands * spot.whole < length * spot.part < (bands + 1) * spot.whole
 }

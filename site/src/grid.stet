@@ -47,8 +47,6 @@ pub fn Stitch.crosses(self, square: Square) -> Bool {
   prove if is_cut {
     any spot: Spot { is_inside(self, spot, square) }
   } by {
-    cases @start.column < @end.column
-    cases @start.row < @end.row
     crossing.overlap_is_inside(self, square)
   }
 

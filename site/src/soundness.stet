@@ -97,7 +97,6 @@ proof fn only_way_in_is_right(sewing: Sewing, answer: Sewing, link: Link) {
 
   spec size = sewing.thread.next.size
   pigeonhole_in_range(range_list(0, size), from => true_link(answer, from).to, 0, size)
-  prove is_in_reach(sewing, link)
   prove every from in range_list(0, size) {
     if true_link(answer, from).to == link.to { answer.thread.has(link) }
   } by {

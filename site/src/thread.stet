@@ -167,6 +167,7 @@ pub fn Thread.order(self) -> List<Int> {
   prove every later in 0..order.size {
     every earlier in 0..later { order[earlier] != order[later] }
   } by {
+    // The walk between the two would be that loop.
     loops.follow_on(@next, 0, earlier, order[earlier], later - earlier)
   }
 
