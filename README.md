@@ -32,31 +32,62 @@ one. Each dragon's work is kept in the browser. The Undo history isn't.
 
 A stitch that breaks a clue is allowed, and the clue turns red.
 
+The page also keeps to these:
+
+- A drag or a tap acts on the hole that's under it.
+- A puzzle's number always gives the same puzzle, and a saved game comes back as it was left.
+- The whole hoop fits on the screen, however a phone is held.
+
 ## What's proved
 
-`stet prove` proves these for every puzzle and every sequence of moves.
+`stet prove` proves these for every puzzle and every sequence of moves. They're about the functions
+that hold the rules. That the page calls those rightly, and draws what they say, is only tested.
 
 - No hidden stitch exceeds the reach, no two come up at the same start, and there's never a loop
   that leaves a stitch out. These are claims on the types `Sewing` and `Thread`, so they hold for
   restored games too.
 - A move is refused only if it would break one of those rules or stay in its own hole, and a refused
-  move changes nothing. The loop that's reported for one is the whole loop, in order.
+  move changes nothing. The reason that's given is the first that's true of: the same hole, too far,
+  a ring that's taken, and an early loop. A loop of any size is reported whole, in order.
 - The path that's worked out for a finished thread alternates front and back, has every visible
   stitch exactly once, is unbroken, and ends where it began.
-- Every stitch that's deduced is in every answer that the sewing could still become.
-- A puzzle has no answer but the one that it was woven with. That this one solves it is checked each
-  time that a puzzle is woven.
+- A length is the steps across plus the steps up or down, and a stitch crosses a square just when
+  some point of it is strictly inside. A clue is met just when its number is right, and stitches
+  that are all part of an answer never break one.
+- Restoring the links of a legal game, in any order, gives back that whole game. Restoring any other
+  list sews nothing that isn't in it. Writing the links to the browser and reading them back is only
+  tested.
+- Every stitch that's deduced, or that a hint suggests, is in every answer that the sewing could
+  still become. A hint points out a mistake just when a stitch isn't in the answer that it's given.
+  That anything is deduced at all is only tested.
+- A woven puzzle has its dragon's visible stitches and reach, and no answer but the one that it was
+  woven with. Reading those stitches from the dragon's list of points is only tested.
+- The weaver's random numbers are seeded by just the puzzle's number and its dragon. What it makes
+  of them is only tested.
 
-The last two take "crosses a square" and "meets a clue" as the code defines them.
+Apart from the last, a proof says nothing of a call that panics or never ends.
+
+## What's checked as it runs
+
+The weaver checks that its answer solves the puzzle, each time, and starts again if it doesn't.
 
 ## What's only tested
 
-- Which squares a stitch crosses, against a slow model, and whether a clue is met.
-- That weaving finishes, and that a puzzle's number always gives the same puzzle. A separate search
-  also counts the answers of each dragon's first puzzles.
-- Choosing and wording a hint, and that hints alone always get to the answer.
-- All that the page draws and does: the clues, the red loop, the replay, mouse, touch and keys, Undo,
-  saving, two tabs at once, and fitting small screens. It hasn't been tried with a screen reader.
+- That weaving finishes, and that a puzzle's number always gives the same puzzle. Every stitch, link
+  and clue is pinned for each dragon's first twenty puzzles and five much later ones. A separate
+  search also counts the answers of each dragon's first four.
+- Which hint is chosen, the reasons that it gives, and that hints alone get to the answer.
+- On every dragon: the stitches, holes and clues that are drawn, long early loops, the replay's
+  order, and sewing by mouse and by finger.
+- On one or two dragons: the keys, the messages, two tabs at once, and Undo and saving, which are
+  compared with plain lists.
+- That the needle holds only a stitch of this puzzle, and that a hint on show is still true. These
+  two `tested claim`s are checked after every event of the page tests.
+- That the hoop fits, on 154 screens from 320 by 320 to 1280 by 1200.
+
+No test looks at colors, so one would see that a clue is marked as broken, but not that it's red. The
+page hasn't been tried on a real phone, or with a screen reader. If two tabs save within a few
+milliseconds of each other, one's move can be lost.
 
 ## The code
 
@@ -66,13 +97,13 @@ It's all in site/src.
 |-|-|
 | The rules | grid, thread, puzzle, sewing |
 | Making and solving puzzles | dragons, weaver, deduction, hint |
-| Proofs that never run | loops, soundness |
+| Proofs that never run | crossing, loops, soundness |
 | State | game, progress, needle, pointer, keyboard, commands, finale |
 | Geometry and wording | layout, aim, compass, silks, words |
 | Views | app, hoop, cloth, front, replay, back, marks, threads, chalk, panel, status, shelf, legend |
 
 A saved game has only its puzzle's number. So changing a dragon, the weaver or the deductions changes
-the puzzles under saved games, and a test in weaver.tests is there to notice that.
+the puzzles under saved games, and pinned.tests is there to notice that.
 
 The page uses Stet's look, icons, dialogs, shortcuts and undo. It leaves out three parts that might
 have fitted:
