@@ -65,7 +65,7 @@ that hold the rules. That the page calls those rightly, and draws what they say,
 - The weaver's random numbers are seeded by just the puzzle's number and its dragon. What it makes
   of them is only tested.
 
-Apart from the last, a proof says nothing of a call that panics or never ends.
+These say nothing of a call that panics or never ends.
 
 ## What's checked as it runs
 

@@ -23,7 +23,7 @@ pub fn weave(dragon: Dragon, number: Int) -> Sewing {
 
   // Saved games rely on this seed. pinned.tests has what's woven from it.
   claim before random.stream(seed, index) { seed == number and index == Int(dragon) }
-  claim random.stream.calls.size == 1
+  claim random.stream.calls.size == 1 and random.new never called
 
   var rng = random.stream(number, Int(dragon))
   bare = Sewing(dragon.bare_puzzle())
