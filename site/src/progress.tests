@@ -129,3 +129,24 @@ test "a solved dragon leads on to the next that sleeps, and the last to a new th
   expect tab.texts(css(".tally h2")) == ["Elder no. 2"] and sewn_count(tab) == 0
   expect tab.count(css(".tick")) == 5
 }
+
+test "a tab that missed another's saves doesn't put its own older puzzle back" {
+  tab = open_back()
+  saved = `{"works":{"hatchling":{"number":3,"links":[{"from":1,"to":5}],"was_ever_solved":true}}}`
+  tab.store(:local, "progress", saved, is_heard: false)
+  sew(tab, ["B7 A4"])
+  tab.reload()
+  expect tab.texts(css(".tally h2")) == ["Hatchling no. 3"] and tab.is_visible("Hatchling, solved")
+  expect sewn_count(tab) == 1 and label_of(tab, "F1").contains("sewn to F3")
+}
+
+test "a yes to leaving one puzzle doesn't throw away the next, which another tab has begun" {
+  (first, second) = (open_back(), open_back())
+  sew(first, ["F1 F3"])
+  first.click("New puzzle")
+  second.click("New puzzle")
+  second.click("Leave it")
+  sew(second, ["F1 F3", "B7 A4"])
+  first.click("Leave it")
+  expect second.texts(css(".tally h2")) == ["Hatchling no. 2"] and sewn_count(second) == 2
+}
