@@ -12,7 +12,7 @@ import ./sewing { Sewing }
 import ./thread { Link }
 import ./weaver { weave }
 
-live saved = storage.slot("progress", Progress {}, on.outside_change: forget_moves())
+live saved = storage.slot("progress", Progress(), on.outside_change: forget_moves())
 live last_dragon = storage.slot<Text>("dragon", "")
 
 pub var dragon = Dragon.from_name(@last_dragon.value) else Dragon.hatchling
@@ -110,6 +110,6 @@ fn keep(changed: Sewing) {
 }
 
 fn save(changed: Work) {
-  name: Text = @dragon.name
-  @saved.change(it => it.works[name] = changed)
+  (which, seen) = (@dragon, copy @work)
+  _ = @saved.change(it => it.replace(which, seen, changed))
 }

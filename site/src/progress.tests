@@ -1,6 +1,6 @@
 import random
 import test_tabs { BrowserTab, css, open_tab }
-import ./playing { label_of, open_back, open_saved, sew, sewn_count }
+import ./playing { label_of, open_back, open_saved, sew, sewn_count, status }
 import ./weaver { weave }
 
 with test_tabs
@@ -149,4 +149,48 @@ test "a yes to leaving one puzzle doesn't throw away the next, which another tab
   sew(second, ["F1 F3", "B7 A4"])
   first.click("Leave it")
   expect second.texts(css(".tally h2")) == ["Hatchling no. 2"] and sewn_count(second) == 2
+}
+
+// What another tab might have made of a hatchling that had F1 sewn to F3 and I5 to I2.
+const other_tabs_work: List<Text> = [
+  `{"number":1,"links":[{"from":1,"to":5},{"from":7,"to":6},{"from":11,"to":13}]}`,
+  `{"number":1,"links":[{"from":1,"to":5},{"from":7,"to":6}],"was_ever_solved":true}`,
+  `{"number":2,"links":[{"from":1,"to":5},{"from":7,"to":6}]}`,
+]
+
+test "no move of any kind is saved over work that the player hasn't seen" {
+  tab = open_back()
+  sew(tab, ["F1 F3", "I5 I2", "B7 A4"])
+  tab.click("Undo")
+  move = each(Move.sew, :unpick, :undo, :redo, :start_over, :new_puzzle)
+  if move == :new_puzzle { tab.click("New puzzle") }
+
+  // A save that's heard is only hidden from a player who has a question in front of the cloth.
+  is_heard = move == :new_puzzle and each(false, true)
+  tab.store(
+    :local,
+    "progress",
+    "\{\"works\":\{\"hatchling\":{each(other_tabs_work)}}}",
+    is_heard: is_heard,
+  )
+  before = json.decode<Progress>(tab.stored(:local, "progress") else "")
+  match move {
+    :sew => sew(tab, ["G7 I7"])
+    :unpick => tab.press_in(css("#hole-F1"), "delete")
+    :undo => tab.click("Undo")
+    :redo => tab.click("Redo")
+    :start_over => tab.click("Start over")
+    else => tab.click("Leave it")
+  }
+
+  expect json.decode<Progress>(tab.stored(:local, "progress") else "") == before
+
+  // The tab catches up and says so, and the next move is saved.
+  theirs = before.work_on(:hatchling)
+  expect tab.texts(css(".tally h2")) == ["Hatchling no. {theirs.number}"]
+  expect sewn_count(tab) == theirs.links.size and tab.is_disabled("Undo")
+  expect status(tab).starts_with("Another tab has changed this puzzle")
+  sew(tab, ["G7 I7"])
+  tab.reload()
+  expect sewn_count(tab) == theirs.links.size + 1
 }
