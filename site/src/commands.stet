@@ -38,10 +38,12 @@ action flip_and_focus() {
 }
 
 pub fn offer_next_puzzle() {
+  // Another tab may change the work while the question is open.
+  asked_about = copy game.work
   if not game.sewing.thread.links().is_empty() and not game.is_solved {
     detail = "The same dragon gets a different hidden thread, and your stitches here are lost."
     if not await dialog.confirm("Leave this puzzle?", detail: detail, accept: "Leave it") { return }
   }
 
-  game.next_puzzle()
+  game.next_puzzle(asked_about)
 }

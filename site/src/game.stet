@@ -19,7 +19,7 @@ pub var dragon = Dragon.from_name(@last_dragon.value) else Dragon.hatchling
 pub var side = Side.front
 pub var history = History<List<Link>>.new()
 
-live work = @saved.value.work_on(@dragon)
+pub live work = @saved.value.work_on(@dragon)
 
 // Weaving is slow, so it follows just the number, and not all of the work.
 pub live number: Int = @work.number
@@ -57,11 +57,12 @@ pub fn next_sleeper() -> Dragon? {
   sleepers.min_by(other => (Int(other) - Int(@dragon)).floor_mod(Dragon.all.size))
 }
 
-// Hides a different thread behind the same dragon.
-pub fn next_puzzle() {
-  save(Work { ..@work, number: @number + 1, links: [] })
+// Hides a different thread behind the same dragon, in place of the work that the player chose to
+// leave.
+pub fn next_puzzle(left: Work) {
   forget_moves()
   show(:back)
+  _ = save(left, Work { ..left, number: left.number + 1, links: [] })
 }
 
 // Fails with a Refusal if the stitch would break a rule.
@@ -105,11 +106,15 @@ fn make_move(changed: Sewing) {
 fn keep(changed: Sewing) {
   show(:back)
   was_ever_solved = @work.was_ever_solved or changed.is_solved()
-  save(Work { ..@work, links: changed.thread.links(), was_ever_solved })
-  if changed.is_solved() { finale.begin() }
+  is_kept = save(@work, Work { ..@work, links: changed.thread.links(), was_ever_solved })
+  if is_kept and changed.is_solved() { finale.begin() }
 }
 
-fn save(changed: Work) {
-  (which, seen) = (@dragon, copy @work)
-  _ = @saved.change(it => it.replace(which, seen, changed))
+// Returns false, and tells the player, if another tab has changed the work since it was seen.
+fn save(seen: Work, changed: Work) -> Bool {
+  which = @dragon
+  if @saved.change(it => it.replace(which, seen, changed)) { return true }
+  forget_moves()
+  needle.say_overtaken()
+  false
 }

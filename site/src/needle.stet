@@ -5,7 +5,7 @@ import ./hint { Hint }
 import ./sewing { Refusal }
 import ./thread { Link }
 
-pub type Notice = no_bead(Hole) | no_ring(Hole) | refused(link: Link, refusal: Refusal) | hint(Hint)
+pub type Notice = no_bead(Hole) | no_ring(Hole) | refused(link: Link, refusal: Refusal) | hint(Hint) | overtaken
 
 // This is the visible stitch whose end is on the needle.
 pub var held: Int? = none
@@ -52,6 +52,9 @@ pub fn ask_for_hint() {
   game.show(:back)
   @notice = Notice.hint(found)
 }
+
+// The last move wasn't made, since another tab had got there first.
+pub fn say_overtaken() { @notice = Notice.overtaken }
 
 pub fn tap(hole: Hole) {
   if @held is none { pick_up(hole) } else { push_through(hole) }

@@ -39,7 +39,7 @@ view Onward() {
     some(dragon) => <button class="primary onward" on.click={game.choose(dragon)}>
       "Next: {dragon.title}"
     </button>
-    none => <button class="primary onward" on.click={game.next_puzzle()}>
+    none => <button class="primary onward" on.click={game.next_puzzle(game.work)}>
       "All five woken! Hide a new thread"
     </button>
   }

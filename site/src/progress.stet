@@ -29,6 +29,7 @@ pub fn Progress.replace(edit self, dragon: Dragon, seen: Work, changed: Work) ->
   claim if (old self).work_on(dragon) == seen { result }
   claim if result { @work_on(dragon) == changed } else { identical(self, old self) }
 
+  if @works.get(dragon.name) is some(newest) and newest != seen { return false }
   @works[dragon.name] = changed
   true
 }

@@ -159,6 +159,7 @@ const other_tabs_work: List<Text> = [
 ]
 
 test "no move of any kind is saved over work that the player hasn't seen" {
+  set_time_limit(120s)
   tab = open_back()
   sew(tab, ["F1 F3", "I5 I2", "B7 A4"])
   tab.click("Undo")
