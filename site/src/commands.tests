@@ -51,3 +51,14 @@ test "F flips the cloth and takes the focus along, and Escape puts the needle do
   tab.press("f")
   expect tab.is_focused("Flip to the back")
 }
+
+test "starting over can still be undone after another tab has sewn on another dragon" {
+  (tab, other) = (open_back(), open_back())
+  sew(tab, ["F1 F3", "B7 A4"])
+  tab.click("Start over")
+  other.click("Sea Serpent")
+  other.click("Flip to the back")
+  sew(other, ["L2 L6"])
+  tab.press("ctrl+z")
+  expect sewn_count(tab) == 2
+}
