@@ -1,6 +1,6 @@
 import random
 import test_tabs { BrowserTab, css, open_tab }
-import ./playing { label_of, open_back, open_saved, sew, sewn_count, status }
+import ./playing { answer, label_of, open_back, open_saved, sew, sewn_count, status }
 import ./weaver { weave }
 
 with test_tabs
@@ -117,8 +117,8 @@ test "a solved dragon leads on to the next that sleeps, and the last to a new th
   tab = open_saved(:wyvern, [])
   route = [Dragon.wyvern, :firedrake, :hatchling, :serpent, :elder]
   for at, sleeper in route {
-    answer = weave(sleeper, 1)
-    hidden = answer.thread.links().map(link => answer.puzzle.hidden(link))
+    woven = weave(sleeper, 1)
+    hidden = woven.thread.links().map(link => woven.puzzle.hidden(link))
     show_back(tab)
     sew(tab, hidden.map(it => "{it.start.name()} {it.end.name()}"))
     if route.get(at + 1) is some(next) { tab.click("Next: {next.title}") }
@@ -194,4 +194,46 @@ test "no move of any kind is saved over work that the player hasn't seen" {
   sew(tab, ["G7 I7"])
   tab.reload()
   expect sewn_count(tab) == theirs.links.size + 1
+}
+
+test "what another tab does to another dragon changes nothing that this one shows" {
+  set_time_limit(120s)
+  (tab, other) = (open_back(), open_back())
+  other.click("Sea Serpent")
+  other.click("Flip to the back")
+
+  // The dragon in this tab may have been left and come back to.
+  sew(tab, answer[..1])
+  if each(false, true) {
+    tab.click("Elder")
+    tab.click("Hatchling")
+    tab.click("Flip to the back")
+  }
+
+  match each("needle", "hint", "redo", "replay") {
+    "needle" => sew(tab, ["F1"])
+    "hint" => tab.click("Hint")
+    "redo" => {
+      sew(tab, ["F1 F3", "B7 A4"])
+      tab.click("Undo")
+    }
+    else => {
+      sew(tab, answer[1..])
+      tab.type("Follow the thread", "5")
+    }
+  }
+
+  before = tab.screen()
+  other.click("New puzzle")
+  expect tab.screen() == before
+  sew(other, ["L2 L6"])
+  expect tab.screen() == before and sewn_count(other) == 1
+}
+
+test "a save that takes in another dragon's work, unheard until then, can still be undone" {
+  tab = open_back()
+  tab.store(:local, "progress", `{"works":{"serpent":{"number":3}}}`, is_heard: false)
+  sew(tab, ["F1 F3"])
+  tab.press("ctrl+z")
+  expect sewn_count(tab) == 0 and not tab.is_disabled("Redo")
 }
