@@ -12,7 +12,7 @@ import ./sewing { Sewing }
 import ./thread { Link }
 import ./weaver { weave }
 
-live saved = storage.slot("progress", Progress(), on.outside_change: forget_moves())
+live saved = storage.slot("progress", Progress(), on.outside_change: hear_other_tab())
 live last_dragon = storage.slot<Text>("dragon", "")
 
 pub var dragon = Dragon.from_name(@last_dragon.value) else Dragon.hatchling
@@ -20,6 +20,11 @@ pub var side = Side.front
 pub var history = History<List<Link>>.new()
 
 pub live work = @saved.value.work_on(@dragon)
+
+// The work that this tab's history and needle are about. It tells another tab's change to this
+// dragon from a change to the others.
+var known_work = @work
+tested claim @known_work == @work
 
 // Weaving is slow, so it follows just the number, and not all of the work.
 pub live number: Int = @work.number
@@ -45,9 +50,9 @@ pub fn flip() {
 
 pub fn choose(chosen: Dragon) {
   if chosen == @dragon { return }
+  @dragon = chosen
   forget_moves()
   show(:front)
-  @dragon = chosen
   @last_dragon.set(chosen.name)
 }
 
@@ -90,11 +95,16 @@ pub fn redo() {
   if @history.redo(edit links) { keep(Sewing.restored(@answer.puzzle, links)) }
 }
 
+fn hear_other_tab() {
+  if @work != @known_work { forget_moves() }
+}
+
 // Earlier moves mean nothing in another puzzle, and would wipe out what another tab has sewn.
 fn forget_moves() {
   needle.put_down()
   finale.stop()
   @history.clear()
+  @known_work = @work
 }
 
 fn make_move(changed: Sewing) {
@@ -113,7 +123,11 @@ fn keep(changed: Sewing) {
 // Returns false, and tells the player, if another tab has changed the work since it was seen.
 fn save(seen: Work, changed: Work) -> Bool {
   which = @dragon
-  if @saved.change(it => it.replace(which, seen, changed)) { return true }
+  if @saved.change(it => it.replace(which, seen, changed)) {
+    @known_work = changed
+    return true
+  }
+
   forget_moves()
   needle.say_overtaken()
   false
