@@ -7,7 +7,15 @@ import ./weaver { weave }
 fn pressed_at(face: Face, x: F64, y: F64) -> Point {
   [left, top, width, height] =
     face.view_box().words().list().filter_map(word => word.to_float()) else panic("no viewBox")
-  face.point_at((x - left) / width, (y - top) / height)
+  pixels = 40.0
+  event = PointerEvent {
+    x: (x - left) * pixels,
+    y: (y - top) * pixels,
+    width: width * pixels,
+    height: height * pixels,
+  }
+
+  face.point_under(event) else panic("the press was ignored")
 }
 
 test "a press on any hole of any dragon, or a little off it, aims at that hole" {
@@ -45,4 +53,12 @@ test "a hole wins close by, then a thread, and then a hole that's farther off" {
   expect target_at(sewing, face, Point { x: 0.3, y: 0.45 }) == :hole(corner)
   expect target_at(sewing, face, Point { x: 0.0, y: -0.7 }) == :hole(corner)
   expect target_at(sewing, face, Point { x: 0.0, y: -0.8 }) == :bare_cloth
+}
+
+test "a press on the firedrake's A3, while the cloth is still turning, doesn't pick up A4" {
+  // Chromium sent this half way through the turn.
+  event = PointerEvent { x: 531.5, y: 179.8, width: 564.3, height: 763.4 }
+  (sewing, face) = (Sewing(Dragon.firedrake.bare_puzzle()), Face { size: 15, side: :back })
+  aimed_at = face.point_under(event).map(point => target_at(sewing, face, point))
+  expect aimed_at is none or aimed_at == Target.hole(Hole { column: 0, row: 2 })
 }

@@ -27,8 +27,9 @@ pub fn Face.points(self, holes: [Hole]) -> Text {
   holes.map(hole => "{@place(hole).x},{@place(hole).y}").join(" ")
 }
 
-// The point that's these fractions of the way across and down the drawing.
-pub fn Face.point_at(self, across: F64, down: F64) -> Point {
+// The point of the drawing that's under a pointer.
+pub fn Face.point_under(self, event: PointerEvent) -> Point? {
+  (across, down) = (event.x / max(event.width, 1.0), event.y / max(event.height, 1.0))
   Point { x: across * @width() - margin, y: down * @width() - margin }
 }
 

@@ -17,11 +17,12 @@ pub var position: Point? = none
 pub fn down(event: PointerEvent) {
   // A second finger is starting a pinch, so the first shouldn't sew anything.
   if @press is some(first) and first.id != event.id { return cancel() }
-  if event.button == 0 { @press = Press { id: event.id, origin: point_of(event) } }
+  origin = game.back.point_under(event) else return
+  if event.button == 0 { @press = Press { id: event.id, origin } }
 }
 
 pub fn move(event: PointerEvent) {
-  point = point_of(event)
+  point = game.back.point_under(event) else return cancel()
   @position = point
   current = @press else return
   if current.id != event.id or current.is_drag or current.origin.distance_to(point) <= slack {
@@ -39,8 +40,9 @@ pub fn up(event: PointerEvent) {
   finished = @press else return
   if finished.id != event.id { return }
 
+  point = game.back.point_under(event) else return cancel()
   @press = none
-  if finished.is_drag { drop(point_of(event)) } else { tap(finished.origin) }
+  if finished.is_drag { drop(point) } else { tap(finished.origin) }
 }
 
 pub fn leave() { @position = none }
@@ -65,8 +67,4 @@ fn drop(point: Point) {
     some(hole) => needle.push_through(hole)
     none => needle.put_down()
   }
-}
-
-fn point_of(event: PointerEvent) -> Point {
-  game.back.point_at(event.x / max(event.width, 1.0), event.y / max(event.height, 1.0))
 }
