@@ -1,3 +1,4 @@
+import math { tau }
 import ./dragons { Dragon }
 import ./playing { place_on_back }
 import ./samples { box, sewn }
@@ -61,4 +62,33 @@ test "a press on the firedrake's A3, while the cloth is still turning, doesn't p
   (sewing, face) = (Sewing(Dragon.firedrake.bare_puzzle()), Face { size: 15, side: :back })
   aimed_at = face.point_under(event).map(point => target_at(sewing, face, point))
   expect aimed_at is none or aimed_at == Target.hole(Hole { column: 0, row: 2 })
+}
+
+// How far the eye is from the hoop, in pixels. It's the `perspective` in app.css.
+const eye_distance = 2560.0
+
+// Where a point of a tilted cloth is seen. Both are in pixels from the middle.
+fn seen_at(x: F64, y: F64, tilt: F64) -> (F64, F64) {
+  scale = eye_distance / (eye_distance - x * tilt.sin())
+  (x * tilt.cos() * scale, y * scale)
+}
+
+test "at any tilt, a press is placed where it's seen or else ignored, and a flat cloth takes it" {
+  face = Face { size: each(Dragon.all).size, side: :back }
+  half = each(140.0, 350.0, 460.0)
+  for degrees in 0..80 {
+    tilt = F64(degrees) * tau / 360.0
+    (left, _) = seen_at(-half, 0.0, tilt)
+    (right, bottom) = seen_at(half, half, tilt)
+    for at in 0..face.size * face.size {
+      hole = Point { x: F64(at % face.size), y: F64(at / face.size) }
+      (middle, pixels) = (F64(face.size - 1) / 2.0, 2.0 * half / face.width())
+      (x, y) = seen_at((hole.x - middle) * pixels, (hole.y - middle) * pixels, tilt)
+      event = PointerEvent { x: x - left, y: y + bottom, width: right - left, height: 2.0 * bottom }
+      match face.point_under(event) {
+        some(point) => expect point.distance_to(hole) < 0.1
+        none => expect degrees > 0
+      }
+    }
+  }
 }
