@@ -37,6 +37,10 @@ test "the whole hoop fits on the screen without scrolling, and nothing spills si
     expect 0.0 <= hoop.x and hoop.x + hoop.width <= F64(width)
     expect 0.0 <= hoop.y and hoop.y + hoop.height <= F64(height)
     expect hoop.width >= F64(min(300, height - 64)) and (hoop.width - hoop.height).abs() < 0.5
+
+    // A cloth that isn't square is taken to be turning, and ignores presses.
+    cloth = tab.bounding_box(css(".back"))
+    expect (cloth.width - cloth.height).abs() < 0.5
     expect not hoop.overlaps(tab.bounding_box(css(".side")))
     expect not tab.overflows_horizontally(css("html"))
   }

@@ -27,9 +27,11 @@ pub fn Face.points(self, holes: [Hole]) -> Text {
   holes.map(hole => "{@place(hole).x},{@place(hole).y}").join(" ")
 }
 
-// The point of the drawing that's under a pointer.
+// The point of the drawing that's under a pointer. An event is measured against the box round the
+// drawing, so it can't be placed while the hoop is turning, when that box isn't square.
 pub fn Face.point_under(self, event: PointerEvent) -> Point? {
-  (across, down) = (event.x / max(event.width, 1.0), event.y / max(event.height, 1.0))
+  if (event.width - event.height).abs() >= 0.005 * event.height { return none }
+  (across, down) = (event.x / event.width, event.y / event.height)
   Point { x: across * @width() - margin, y: down * @width() - margin }
 }
 
