@@ -46,6 +46,12 @@ test "the whole hoop fits on the screen without scrolling, and nothing spills si
   }
 }
 
+test "a tablet that's held upright has a large hoop" {
+  tab = open_back()
+  tab.resize(834, 1194)
+  expect tab.bounding_box(css(".hoop")).width >= 600.0
+}
+
 test "on a phone held sideways, the message is in view beside the hoop" {
   (width, height) = each((667, 375), (800, 380), (844, 390))
   tab = open_back()
