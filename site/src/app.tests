@@ -22,7 +22,7 @@ test "the keys are listed, and do nothing while the list is open" {
 }
 
 // These cover phones held either way, and lie on both sides of each point where the layout changes.
-const widths = [320, 340, 390, 568, 639, 640, 667, 768, 800, 832, 833, 844, 900, 1280]
+const widths = [320, 340, 390, 568, 639, 640, 667, 768, 800, 832, 833, 844, 900, 1072, 1073, 1280]
 const heights = [320, 375, 380, 390, 544, 545, 640, 700, 720, 800, 1200]
 
 test "the whole hoop fits on the screen without scrolling, and nothing spills sideways" {
@@ -50,6 +50,19 @@ test "a tablet that's held upright has a large hoop" {
   tab = open_back()
   tab.resize(834, 1194)
   expect tab.bounding_box(css(".hoop")).width >= 600.0
+}
+
+test "of two upright screens, the wider never has the smaller hoop" {
+  set_time_limit(120s)
+  tab = open_back()
+  height = each(700, 900, 1200, 1400)
+  var last_width = 0.0
+  for width in widths.filter(it => it <= height) {
+    tab.resize(width, height)
+    hoop = tab.bounding_box(css(".hoop"))
+    expect hoop.width >= last_width
+    last_width = hoop.width
+  }
 }
 
 test "on a phone held sideways, the message is in view beside the hoop" {
