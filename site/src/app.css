@@ -17,7 +17,8 @@ header { grid-area: title }
 h1 { color: var(--gold); font-size: 1.95rem; font-weight: 400; line-height: 1.15 }
 header p { margin-top: 0.4rem; color: var(--muted-foreground) }
 
-@media (max-width: 52rem) {
+/* Below 67rem, an upright screen has more room for the hoop above the panel than beside it. */
+@media (max-width: 52rem), (max-width: 67rem) and (orientation: portrait) {
   main {
     --hoop-size: min(100svh - 8.5rem, 100%);
     grid-template: "title" "table" "panel" / minmax(0, 38rem);
