@@ -1,7 +1,73 @@
-import test_tabs { css }
-import ./playing { answer, open_back, sew }
+import json
+import test_tabs { BrowserTab, css, open_blank_tab }
+import ./dragons { Dragon }
+import ./playing { answer, open_back, sew, status }
+import ./progress { Progress, Work }
+import ./thread { Link }
+import ./weaver { weave }
 
 with test_tabs
+
+// The panel is at its narrowest on the first two, and has its other widths on the rest.
+const screens = [
+  (320, 568), (640, 360), (667, 375), (360, 640), (375, 667), (390, 800), (834, 1194), (1280, 800),
+]
+
+// From these stitches, the elder's puzzle 29 gives the longest kind of hint.
+const before_long_hint = [
+  (0, 3), (1, 17), (2, 22), (3, 21), (4, 26), (5, 4), (6, 5), (14, 16), (15, 20), (16, 0), (17, 2),
+  (18, 1), (19, 18), (20, 19), (26, 7),
+]
+
+// The hatchling and the serpent each lack one stitch, and the others have been solved before.
+fn open_late_game() -> BrowserTab {
+  var progress = Progress()
+  for dragon in Dragon.all {
+    work = match dragon {
+      :hatchling => Work { links: weave(dragon, 1).thread.links()[1..] }
+      :serpent => Work { number: 100, links: weave(dragon, 100).thread.links()[1..] }
+      :elder => Work {
+        number: 29,
+        links: before_long_hint.map(((from, to)) => Link { from, to }),
+        was_ever_solved: true,
+      }
+      else => Work { was_ever_solved: true }
+    }
+
+    expect progress.replace(dragon, Work {}, work)
+  }
+
+  tab = open_blank_tab()
+  tab.store(:local, "progress", json.encode(progress))
+  tab.store(:local, "dragon", `"elder"`)
+  tab.visit("/")
+  tab
+}
+
+// Takes a late game through each thing that the panel can show, and calls `look` at each.
+fn tour_panel(tab: BrowserTab, look: fn()) {
+  look()
+  tab.click("Hint")
+  expect status(tab).ends_with("be the wrong length or overfill a square or close a loop early.")
+  look()
+  sew(tab, ["B4"])
+  expect tab.is_visible("Unpick it")
+  look()
+  tab.click("Hatchling")
+  for _ in 0..2 {
+    tab.click("Hint")
+    look()
+    tab.click("Sew it for me")
+    look()
+    tab.click("Flip to the front")
+    expect status(tab).ends_with("awake!")
+    look()
+    tab.click(css(".onward"))
+    look()
+  }
+
+  expect tab.texts(css(".tally h2")) == ["Sea Serpent no. 101"]
+}
 
 test "on a phone held sideways, a solved puzzle's panel stays on the screen" {
   tab = open_back()
@@ -9,4 +75,14 @@ test "on a phone held sideways, a solved puzzle's panel stays on the screen" {
   sew(tab, answer)
   panel = tab.bounding_box(css(".work"))
   expect panel.x + panel.width <= 667.0
+}
+
+test "nothing spills out of the screen, the panel or a button, whatever the panel shows" {
+  set_time_limit(120s)
+  (width, height) = each(screens)
+  tab = open_late_game()
+  tab.resize(width, height)
+  tour_panel(tab, () => {
+    expect not tab.overflows_horizontally(css("html, .side, .work, .buttons, .buttons button"))
+  })
 }
