@@ -7,15 +7,15 @@
   background: rgb(255 240 210 / 0.04);
 }
 
-.tally { display: grid; grid-template-columns: 1fr auto auto; gap: 0.5rem 0.9rem; align-items: baseline }
+.tally { display: grid; grid-template-columns: 1fr auto; gap: 0.1rem 0.9rem; align-items: center }
 .tally h2 { font-size: 1.2rem; font-weight: 400 }
-.tally p { color: var(--muted-foreground); font-variant-numeric: tabular-nums; white-space: nowrap }
+.tally p { text-align: end; color: var(--muted-foreground); font-variant-numeric: tabular-nums; white-space: nowrap }
 .tally strong { color: var(--gold); font-size: 1.15em }
-.tally progress { grid-column: 1 / -1; width: 100%; height: 4px }
+.tally progress { width: 100%; height: 4px }
 .tally small { color: var(--muted-foreground); font-size: 0.85rem; white-space: nowrap }
 
-.buttons { display: grid; grid-template-columns: 1fr 1fr; gap: 0.5rem }
-.buttons button { min-height: 2.6rem }
+.buttons { display: grid; grid-template-columns: repeat(2, minmax(0, 1fr)); gap: 0.5rem }
+.buttons button { height: 2.6rem; padding: 0 0.4rem; line-height: 1.1; white-space: normal }
 
 .onward { grid-column: 1 / -1 }
 

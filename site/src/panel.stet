@@ -70,7 +70,7 @@ view Tally() {
   <div class="tally">
     <h2>"{game.dragon.title} " <small>"no. {game.number}"</small></h2>
     <p class="reach">"Reach " <strong>"{game.sewing.puzzle.reach}"</strong></p>
-    <p class="sewn">"Sewn " <strong>"{sewn}"</strong> " of {total}"</p>
     <progress aria-label="Hidden stitches sewn" value={sewn} max={total}></progress>
+    <p class="sewn">"Sewn " <strong>"{sewn}"</strong> " of {total}"</p>
   </div>
 }

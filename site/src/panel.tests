@@ -83,6 +83,7 @@ test "nothing spills out of the screen, the panel or a button, whatever the pane
   tab = open_late_game()
   tab.resize(width, height)
   tour_panel(tab, () => {
-    expect not tab.overflows_horizontally(css("html, .side, .work, .buttons, .buttons button"))
+    expect not tab.overflows_horizontally(css("html, .work, .buttons, .buttons button"))
+    expect tab.bounding_box(css(".work")).width <= tab.bounding_box(css(".side")).width
   })
 }
