@@ -87,3 +87,17 @@ test "nothing spills out of the screen, the panel or a button, whatever the pane
     expect tab.bounding_box(css(".work")).width <= tab.bounding_box(css(".side")).width
   })
 }
+
+test "a double click on Next doesn't clear the next dragon's stitches" {
+  tab = open_late_game()
+  tab.click("Hatchling")
+  tab.click("Flip to the back")
+  sew(tab, answer[..1])
+  tab.point_at(css(".onward"), tab.bounding_box(css(".onward")).width / 2.0 + 10.0, 10.0)
+  for _ in 0..2 {
+    tab.pointer_down()
+    tab.pointer_up()
+  }
+
+  expect tab.texts(css(".tally")) == ["Sea Serpent no. 100 Reach 4 Sewn 26 of 27"]
+}
