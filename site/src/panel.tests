@@ -101,3 +101,19 @@ test "a double click on Next doesn't clear the next dragon's stitches" {
 
   expect tab.texts(css(".tally")) == ["Sea Serpent no. 100 Reach 4 Sewn 26 of 27"]
 }
+
+// How far down from the top of the panel each button is that can clear stitches or Undo.
+fn risky_places(tab: BrowserTab) -> List<Int> {
+  top = tab.bounding_box(css(".work")).y
+  boxes = tab.bounding_boxes(css(".toolbar button, .shelf button"))
+  boxes.map(box => (box.y - top).round().to_int() else panic("a button has no place"))
+}
+
+test "the toolbar and the shelf stay put, so they never come under a click meant for another" {
+  set_time_limit(120s)
+  (width, height) = each(screens)
+  tab = open_late_game()
+  tab.resize(width, height)
+  places = risky_places(tab)
+  tour_panel(tab, () => { expect risky_places(tab) == places })
+}
