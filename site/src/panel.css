@@ -1,4 +1,5 @@
 .work {
+  container-type: inline-size;
   display: grid;
   gap: 0.75rem;
   padding: 1rem;
@@ -7,7 +8,9 @@
   background: rgb(255 240 210 / 0.04);
 }
 
-.tally { display: grid; grid-template-columns: 1fr auto; gap: 0.1rem 0.9rem; align-items: center }
+/* The title and the count share the middle column, so that neither has to wrap. */
+.tally { display: grid; grid-template-columns: 1fr 2rem auto; gap: 0.1rem 0.9rem; align-items: center }
+.tally h2, .tally .sewn { grid-column: span 2 }
 .tally h2 { font-size: 1.2rem; font-weight: 400 }
 .tally p { text-align: end; color: var(--muted-foreground); font-variant-numeric: tabular-nums; white-space: nowrap }
 .tally strong { color: var(--gold); font-size: 1.15em }
@@ -16,7 +19,5 @@
 
 .buttons { display: grid; grid-template-columns: repeat(2, minmax(0, 1fr)); gap: 0.5rem }
 .buttons button { height: 2.6rem; padding: 0 0.4rem; line-height: 1.1; white-space: normal }
-
-.onward { grid-column: 1 / -1 }
 
 .toolbar { display: flex; flex-wrap: wrap; justify-content: space-between; margin: -0.2rem -0.4rem -0.4rem }

@@ -1,7 +1,6 @@
 // The controls beside the hoop.
 import icons { Icon }
 import ./commands
-import ./finale
 import ./game
 import ./needle
 import ./status { Status }
@@ -10,12 +9,12 @@ pub view Panel() {
   <section class="work" aria-label="This puzzle">
     <Tally/>
     <Status/>
+    // There are always two, so that the toolbar never moves. Onward comes first, so that a second
+    // click on it only flips the cloth.
     <div class="buttons">
+      if game.is_solved { <Onward/> }
       <Flip/>
-      if game.is_solved {
-        <button on.click={finale.replay()}><Icon name={icons.play}/>"Sew it again"</button>
-        <Onward/>
-      } else {
+      if not game.is_solved {
         <button on.click={needle.ask_for_hint()}><Icon name={icons.lightbulb}/>"Hint"</button>
       }
     </div>
@@ -40,7 +39,7 @@ view Onward() {
       "Next: {dragon.title}"
     </button>
     none => <button class="primary onward" on.click={game.next_puzzle(game.work)}>
-      "All five woken! Hide a new thread"
+      "Hide a new thread"
     </button>
   }
 }

@@ -124,7 +124,9 @@ test "a solved dragon leads on to the next that sleeps, and the last to a new th
     if route.get(at + 1) is some(next) { tab.click("Next: {next.title}") }
   }
 
-  tab.click("All five woken! Hide a new thread")
+  tab.click("Flip to the front")
+  expect status(tab).ends_with("All five dragons are awake!")
+  tab.click("Hide a new thread")
   tab.reload()
   expect tab.texts(css(".tally h2")) == ["Elder no. 2"] and sewn_count(tab) == 0
   expect tab.count(css(".tick")) == 5

@@ -5,5 +5,5 @@
 .submerged circle { fill: #9fc4ff }
 .submerged :global(.needle) { opacity: 0.3 }
 
-.scrubber { gap: 0.2rem; width: 100% }
-.scrubber span { color: var(--muted-foreground); font-weight: 400; font-variant-numeric: tabular-nums }
+.scrubber { display: grid; grid-template-columns: auto minmax(0, 1fr); gap: 0.2rem 0.7rem; align-items: center; width: 100% }
+.scrubber span { grid-column: 1 / -1; color: var(--muted-foreground); font-variant-numeric: tabular-nums }

@@ -1,4 +1,5 @@
 // The dragon as it's being sewn again, and the slider that goes through it by hand.
+import icons { Icon }
 import ./cloth { Gold, Needle }
 import ./finale
 import ./layout { Face, Point }
@@ -39,8 +40,9 @@ view Piece(from: Point, to: Point, is_visible: Bool) {
 }
 
 pub view Scrubber() {
-  <label class="scrubber">
+  <div class="scrubber">
     <span>{caption()}</span>
+    <button class="small" on.click={finale.replay()}><Icon name={icons.play}/>"Sew it again"</button>
     <input
       type="range"
       aria-label="Follow the thread"
@@ -50,7 +52,7 @@ pub view Scrubber() {
       value={finale.passes_done}
       on.input={finale.pause_at(value)}
     />
-  </label>
+  </div>
 }
 
 fn caption() -> Text {

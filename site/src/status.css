@@ -1,4 +1,8 @@
-/* It keeps room for a long message, so that the buttons under it don't jump. */
-.note { display: grid; gap: 0.5rem; align-content: start; justify-items: start; min-height: 6.6rem }
+/* It keeps room for the longest message, so that the buttons under it don't jump. */
+.note { display: grid; gap: 0.5rem; align-content: start; justify-items: start; min-height: 7.6rem }
 .note p { line-height: 1.45 }
 .warns p { color: #ffab9e }
+
+@container (max-width: 20rem) {
+  .note { min-height: 9rem }
+}

@@ -28,6 +28,10 @@ view Offer() {
 fn message() -> Text {
   if needle.notice is some(notice) { return words.notice(game.sewing.puzzle, notice) }
   if needle.held is some(held) { return words.holding(game.sewing.puzzle, held) }
+  if finale.is_awake and game.next_sleeper() is none {
+    return "One unbroken thread, front and back. All five dragons are awake!"
+  }
+
   if finale.is_awake {
     return "One unbroken thread, front and back. The {game.dragon.title} is awake!"
   }
