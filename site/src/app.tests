@@ -21,6 +21,12 @@ test "the keys are listed, and do nothing while the list is open" {
   expect tab.count(css("dialog")) == 0 and tab.count(css(".turned")) == 0
 }
 
+test "the keys are listed in a desktop window that's zoomed to twice the size" {
+  tab = open_tab("/")
+  tab.resize(640, 400, pixel_ratio: 2.0)
+  expect tab.is_visible("Play with the keyboard")
+}
+
 // These cover phones held either way, and lie on both sides of each point where the layout changes.
 const widths = [320, 340, 390, 568, 639, 640, 667, 768, 800, 832, 833, 844, 900, 1072, 1073, 1280]
 const heights = [320, 375, 380, 390, 544, 545, 640, 700, 720, 800, 1200]
