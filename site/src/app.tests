@@ -52,6 +52,17 @@ test "the whole hoop fits on the screen without scrolling, and nothing spills si
   }
 }
 
+test "a window of any size offers the same buttons" {
+  set_time_limit(120s)
+  tab = open_back()
+  buttons = tab.texts(css("button"))
+  height = each(375, 800)
+  for width in widths {
+    tab.resize(width, height)
+    expect tab.texts(css("button")) == buttons
+  }
+}
+
 test "a tablet that's held upright has a large hoop" {
   tab = open_back()
   tab.resize(834, 1194)
