@@ -26,7 +26,7 @@ pub view Legend() {
         <path class="thread" d="M14 6L30 7M25 22L8 21"/>
       </Rule>
     </ul>
-    <button class="link wide-only" on.click={@shows_keys = true}>"Play with the keyboard"</button>
+    <button class="link" on.click={@shows_keys = true}>"Play with the keyboard"</button>
   </section>
   if @shows_keys { <Keys on.close={@shows_keys = false}/> }
 }
