@@ -180,3 +180,18 @@ test "the right button doesn't pick up the needle" {
   tab.click(css("#hole-F3"))
   expect status(tab).starts_with("The needle is at F3.")
 }
+
+test "a finger that's left over from a pinch doesn't end another's press" {
+  tab = open_saved(:hatchling, [], has_touch: true)
+  back = css(".back")
+  tab.finger_down(back, 6.0, 6.0)
+  tab.finger_down(back, 7.0, 6.0, finger: 2)
+  tab.finger_up(finger: 2)
+
+  // This is on F3. If the first finger's release counted, it would be a tap there.
+  tab.finger_down(back, 3.0, 2.0, finger: 3)
+  tab.finger_up()
+  expect status(tab).starts_with("Drag from")
+  tab.finger_up(finger: 3)
+  expect status(tab).starts_with("The needle is at F3.")
+}
