@@ -8,6 +8,9 @@ main {
   gap: 1rem 2.5rem;
   justify-content: center;
   padding: 2rem 1rem;
+
+  /* The look's `dark` class would paint over the body's glow, down to where the content ends. */
+  background: none;
 }
 
 header { grid-area: title }
