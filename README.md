@@ -34,9 +34,26 @@ A stitch that breaks a clue is allowed, and the clue turns red.
 
 The page also keeps to these:
 
-- A drag or a tap acts on the hole that's under it.
+- A drag or a tap acts on the hole that's under it. One that starts while the cloth is turning is
+  ignored.
 - A puzzle's number always gives the same puzzle, and a saved game comes back as it was left.
+- If another tab has changed a puzzle since the player saw it, a move isn't saved over that. The
+  page catches up, and says that the move wasn't made.
+- Undo is cleared by a reload, another dragon, a new puzzle, or another tab's change to the same
+  dragon. Play on a different dragon in another tab disturbs nothing.
 - The whole hoop fits on the screen, however a phone is held.
+- The toolbar and the row of dragons stay put, so a second click never lands on one by surprise.
+
+## Questions for the owner
+
+- **Should Start over ask first?** It doesn't, since Undo takes it back, but Undo doesn't outlast a
+  reload or a change of dragon. New puzzle doesn't ask before it drops a solved thread either.
+- **Should saves move to sturdier storage?** A browser that's killed can lose its last minute of
+  stitches, and if two tabs save within a few milliseconds, one's move can be lost. `storage.records`
+  would mend the first, and the second for tabs on different dragons, but people's games would have
+  to be moved to it.
+- **Should one dragon's damaged save spare the others?** All five are saved together, so all start
+  afresh, and the old text is put aside. The page itself never writes such a save.
 
 ## What's proved
 
@@ -57,6 +74,8 @@ that hold the rules. That the page calls those rightly, and draws what they say,
 - Restoring the links of a legal game, in any order, gives back that whole game. Restoring any other
   list sews nothing that isn't in it. Writing the links to the browser and reading them back is only
   tested.
+- A save replaces only the work that it's told the player saw, keeps every other dragon's, and is
+  never refused if that work is still the newest. That the page tells it the truth is only tested.
 - Every stitch that's deduced, or that a hint suggests, is in every answer that the sewing could
   still become. A hint points out a mistake just when a stitch isn't in the answer that it's given.
   That anything is deduced at all is only tested.
@@ -81,13 +100,15 @@ The weaver checks that its answer solves the puzzle, each time, and starts again
   order, and sewing by mouse and by finger.
 - On one or two dragons: the keys, the messages, two tabs at once, and Undo and saving, which are
   compared with plain lists.
-- That the needle holds only a stitch of this puzzle, and that a hint on show is still true. These
-  two `tested claim`s are checked after every event of the page tests.
-- That the hoop fits, on 154 screens from 320 by 320 to 1280 by 1200.
+- That the needle holds only a stitch of this puzzle, that a hint on show is still true, and that
+  the tab knows which work is on show. These three `tested claim`s are checked after every event of
+  the page tests.
+- That the hoop fits, on 176 screens from 320 by 320 to 1280 by 1200. On eight, that the panel fits
+  and its toolbar stays put, from the longest hint to the last dragon.
+- Presses on a turning cloth, against a model of its perspective. Page tests see it only at rest.
 
 No test looks at colors, so one would see that a clue is marked as broken, but not that it's red. The
-page hasn't been tried on a real phone, or with a screen reader. If two tabs save within a few
-milliseconds of each other, one's move can be lost.
+page hasn't been tried on a real phone, or with a screen reader.
 
 ## The code
 
