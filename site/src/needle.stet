@@ -5,7 +5,12 @@ import ./hint { Hint }
 import ./sewing { Refusal }
 import ./thread { Link }
 
-pub type Notice = no_bead(Hole) | no_ring(Hole) | refused(link: Link, refusal: Refusal) | hint(Hint) | overtaken
+pub type Notice =
+  | no_bead(Hole)
+  | no_ring(Hole)
+  | refused(link: Link, refusal: Refusal)
+  | hint(Hint)
+  | overtaken
 
 // This is the visible stitch whose end is on the needle.
 pub var held: Int? = none

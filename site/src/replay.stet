@@ -42,7 +42,9 @@ view Piece(from: Point, to: Point, is_visible: Bool) {
 pub view Scrubber() {
   <div class="scrubber">
     <span>{caption()}</span>
-    <button class="small" on.click={finale.replay()}><Icon name={icons.play}/>"Sew it again"</button>
+    <button class="small" on.click={finale.replay()}>
+      <Icon name={icons.play}/>"Sew it again"
+    </button>
     <input
       type="range"
       aria-label="Follow the thread"

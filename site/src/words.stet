@@ -43,7 +43,8 @@ pub fn notice(puzzle: Puzzle, what: Notice) -> Text {
     :hint(:mistake(link)) => "The stitch from {end_name(puzzle, link.from)} to {puzzle.hidden(link).end.name()} isn't where the thread went."
     :hint(:forced(deduction, obstacles)) =>
       what_is_forced(puzzle, deduction) + why_no_other(obstacles)
-    :overtaken => "Another tab has changed this puzzle, so that wasn't done. Here it is as it stands now."
+    :overtaken =>
+      "Another tab has changed this puzzle, so that wasn't done. Here it is as it stands now."
   }
 }
 
