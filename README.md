@@ -13,7 +13,8 @@ It's written in Stet, whose pages are experimental. It has been tried only in Ch
 
 On the back, a gold **bead** is where a visible stitch ends, and a **ring** is where one starts.
 Most holes have both. Drag from a bead to a ring, or tap one and then the other. Tap a hidden stitch
-to unpick it. **Hint** says where to look and why, or points out a wrong stitch. The page lists its
+to unpick it. **Chalk** swaps the needle for chalk, which crosses out the stitches that you've ruled
+out. **Hint** says where to look and why, or points out a wrong stitch or cross. The page lists its
 keys.
 
 There are five dragons, of 17 to 44 stitches, and **New puzzle** hides another thread behind the same
@@ -32,7 +33,35 @@ one. Each dragon's work is kept in the browser. The Undo history isn't.
 
 A stitch that breaks a clue is allowed, and the clue turns red.
 
-The page also keeps to these:
+### Chalk
+
+- With chalk in hand, whatever would sew a stitch crosses it out, or rubs out the cross that's there.
+  The opposite direction is another stitch.
+- Chalk never sews or unpicks. So a tap on a thread, or Delete, is refused, and a held stitch has no
+  Unpick it.
+- Any stitch within reach can be crossed out unless it's sewn, so chalk shows a bead's whole reach,
+  whatever its number. The needle refuses a crossed-out stitch, if it has no other reason to.
+- No stitch is ever both sewn and crossed out. Where a save has both, the stitch stays.
+- A loose bead has a mark toward each ring that's crossed out for it, and its label lists them. A
+  sewn bead's are hidden until it's held or unpicked. A held bead's rings are crossed too.
+- Each change of chalk is one move for Undo, and is saved with the stitches. Start over clears both.
+  New puzzle does too, and asks first if an unsolved puzzle has either.
+- The page opens with the needle, and only Chalk or C changes the tool. That keeps hold of a bead,
+  and leaves a hint showing. Chalk on a solved cloth doesn't start the replay again.
+
+### Hints
+
+- A wrong stitch comes first, and then a cross on a stitch of the answer. Otherwise chalk makes no
+  difference to a hint. Its buttons work with either tool.
+- A hint is about a bead, a ring or a square. Its **rivals** are the stitches within reach, from a
+  loose bead to a free ring, that leave that bead, reach that ring or cross that square, and that a
+  clue or an early loop forbids.
+- **Show why** goes round the rivals, and gives the first reason that's true of each: the wrong
+  length, an overfilled square, or an early loop.
+- **Chalk them** crosses them all out as one move, and never crosses out a stitch of the answer.
+- From any stitches and any chalk, following hints alone finishes the puzzle.
+
+### The page
 
 - A drag or a tap acts on the hole that's under it. One that starts while the cloth is turning is
   ignored.
@@ -44,16 +73,14 @@ The page also keeps to these:
 - The whole hoop fits on the screen, however a phone is held.
 - The toolbar and the row of dragons stay put, so a second click never lands on one by surprise.
 
-## Questions for the owner
+## Limits
 
-- **Should Start over ask first?** It doesn't, since Undo takes it back, but Undo doesn't outlast a
-  reload or a change of dragon. New puzzle doesn't ask before it drops a solved thread either.
-- **Should saves move to sturdier storage?** A browser that's killed can lose its last minute of
-  stitches, and if two tabs save within a few milliseconds, one's move can be lost. `storage.records`
-  would mend the first, and the second for tabs on different dragons, but people's games would have
-  to be moved to it.
-- **Should one dragon's damaged save spare the others?** All five are saved together, so all start
-  afresh, and the old text is put aside. The page itself never writes such a save.
+- Start over doesn't ask first. Undo takes it back, but doesn't outlast a reload or a change of
+  dragon. Nor does New puzzle ask before it drops a solved thread.
+- Saves are in the browser's local storage. A browser that's killed can lose its last minute of
+  moves, and if two tabs save within a few milliseconds, one's move can be lost.
+- All five dragons are saved together, so a damaged save starts all five afresh, and the old text is
+  put aside. The page itself never writes such a save.
 
 ## What's proved
 
