@@ -148,7 +148,7 @@ It's all in site/src.
 | Proofs that never run | crossing, loops, soundness |
 | State | game, progress, needle, pointer, keyboard, commands, finale |
 | Geometry and wording | layout, aim, compass, silks, words |
-| Views | app, hoop, cloth, front, replay, back, marks, threads, chalk, panel, status, shelf, legend |
+| Views | app, hoop, cloth, front, replay, back, marks, threads, guides, panel, status, shelf, legend |
 
 A saved game has only its puzzle's number. So changing a dragon, the weaver or the deductions changes
 the puzzles under saved games, and pinned.tests is there to notice that.

@@ -1,7 +1,7 @@
 .back {
   --hole: #bba884;
   --ink: #24306b;
-  --chalk: #1f6fd0;
+  --guide: #1f6fd0;
   --met: #22703f;
   --broken: #c01f2f;
   --linen: #eee3cb;

@@ -1,8 +1,8 @@
 // The back of the cloth, where the puzzle is played.
-import ./chalk { EarlyLoop, HintMark, Reach, Strand }
 import ./cloth { Holes }
 import ./game
 import ./grid { Hole, column_name }
+import ./guides { EarlyLoop, HintMark, Reach, Strand }
 import ./marks { HoleMark, SquareCount, SquareTint }
 import ./pointer
 import ./threads { HiddenStitches, ThreadOnNeedle }

@@ -26,5 +26,5 @@
 
 .hole .bead { fill: #f3c243; stroke: #8a5c0c; stroke-width: 0.035 }
 
-.offered .ring { fill: var(--chalk); fill-opacity: 0.2; stroke: var(--chalk); stroke-width: 0.1 }
+.offered .ring { fill: var(--guide); fill-opacity: 0.2; stroke: var(--guide); stroke-width: 0.1 }
 .held .bead { fill: #ffe9a6; stroke: #d9620a; stroke-width: 0.09 }

@@ -3,7 +3,7 @@
 .arrowhead { fill: #8a5c0c; stroke: #5d3c05; stroke-width: 0.02; stroke-linejoin: round }
 .trailing { pointer-events: none }
 
-.steps { color: var(--chalk) }
+.steps { color: var(--guide) }
 .steps.too-far { color: var(--broken) }
 .steps polyline { fill: none; stroke: currentcolor; stroke-width: 0.04 }
 .steps text { fill: currentcolor; font-size: 0.34px; paint-order: stroke; stroke: var(--linen); stroke-width: 0.12 }

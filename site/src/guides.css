@@ -1,6 +1,6 @@
 polyline { fill: none; stroke-linecap: round }
 
-.diamond { fill: var(--chalk); fill-opacity: 0.08; stroke: var(--chalk); stroke-opacity: 0.45; stroke-width: 0.03 }
+.diamond { fill: var(--guide); fill-opacity: 0.08; stroke: var(--guide); stroke-opacity: 0.45; stroke-width: 0.03 }
 .diamond.exact { fill: none; stroke-opacity: 0.25; stroke-width: 0.22; stroke-linejoin: round }
 
 .strand { opacity: 0.4; stroke: #e58a1f; stroke-width: 0.3 }
@@ -11,7 +11,7 @@ polyline { fill: none; stroke-linecap: round }
 .loop .in-front { stroke-width: 0.1; stroke-dasharray: 0.1 0.2 }
 .loop .closing { stroke-width: 0.19; animation: throb 0.45s 6 alternate }
 
-.hinted { fill: var(--chalk); fill-opacity: 0.16; stroke: var(--chalk); stroke-width: 0.08; animation: throb 0.45s 4 alternate }
+.hinted { fill: var(--guide); fill-opacity: 0.16; stroke: var(--guide); stroke-width: 0.08; animation: throb 0.45s 4 alternate }
 .mistake { opacity: 0.6; stroke: var(--broken); stroke-width: 0.42 }
 
 @keyframes throb { to { opacity: 0.25 } }

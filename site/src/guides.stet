@@ -1,4 +1,4 @@
-// Chalk marks on the back, which come and go: the needle's reach, its strand, hints and loops.
+// Guides on the back, which come and go: the needle's reach, its strand, hints and loops.
 import ./deduction { Deduction }
 import ./game
 import ./grid { Stitch }
