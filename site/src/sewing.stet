@@ -1,10 +1,17 @@
-// A puzzle and the hidden stitches that a player has put in it. Every move goes through here.
+// A puzzle and the hidden stitches that a player has put in it.
 import ./grid { Hole, Stitch }
 import ./loops { follow }
 import ./puzzle { Clue, Puzzle }
 import ./thread { EarlyLoop, Link, Thread }
 
-pub type Refusal = same_hole | too_far(steps: Int) | taken | early_loop(stitches: List<Int>)
+pub type Refusal =
+  | same_hole
+  | too_far(steps: Int)
+  | taken
+  | early_loop(stitches: List<Int>)
+  // These two come from a Board, which keeps the needle and the chalk off each other's stitches.
+  | crossed_out
+  | sewn
 
 pub type Sewing { pub readonly puzzle: Puzzle, pub readonly thread: Thread }
   claim @thread.next.size == @puzzle.stitches.size
@@ -121,14 +128,18 @@ pub fn Sewing.sew(edit self, link: Link) {
     loops.part_closes_no_loop(others.next, goal.thread.next, link.from, link.to)
   }
 
-  steps = @puzzle.hidden(link).length()
-  if steps == 0 { fail Refusal.same_hole }
-  if steps > @puzzle.reach { fail Refusal.too_far(steps) }
-
+  @check_reach(link)
   var thread = without_link(@thread, link.from)
   if thread.is_reached(link.to) { fail Refusal.taken }
   thread.join(link) catch loop_found { fail Refusal.early_loop(loop_found.stitches) }
   @thread = thread
+}
+
+// Fails with a Refusal if the stitch is too short or too long.
+pub fn Sewing.check_reach(self, link: Link) {
+  steps = @puzzle.hidden(link).length()
+  if steps == 0 { fail Refusal.same_hole }
+  if steps > @puzzle.reach { fail Refusal.too_far(steps) }
 }
 
 fn without_link(take thread: Thread, from: Int) -> Thread {

@@ -40,7 +40,7 @@ pub fn notice(puzzle: Puzzle, what: Notice) -> Text {
     :no_bead(hole) => "No stitch ends at {hole.name()}. Start from a gold bead."
     :no_ring(hole) => "No stitch starts at {hole.name()}. Take the thread to a ring."
     :refused(link, refusal) => why_refused(puzzle, link, refusal)
-    :hint(:mistake(link)) => "The stitch from {end_name(puzzle, link.from)} to {puzzle.hidden(link).end.name()} isn't where the thread went."
+    :hint(:mistake(link)) => "The stitch from {link_name(puzzle, link)} isn't where the thread went."
     :hint(:forced(deduction, obstacles)) =>
       what_is_forced(puzzle, deduction) + why_no_other(obstacles)
     :overtaken =>
@@ -78,7 +78,13 @@ fn why_refused(puzzle: Puzzle, link: Link, refusal: Refusal) -> Text {
     :early_loop([_]) =>
       "That would close a loop too early: the stitch would only lead back to itself."
     :early_loop(stitches) => "That would close a loop too early. The loop in red has only {stitches.size} of the {puzzle.stitches.size} visible stitches."
+    :crossed_out => "{link_name(puzzle, link)} is crossed out. To rub the cross out, take the chalk and go over that stitch again."
+    :sewn => "{link_name(puzzle, link)} is sewn, and chalk can't cross it out or unpick it. Unpick it with the needle first."
   }
+}
+
+fn link_name(puzzle: Puzzle, link: Link) -> Text {
+  "{end_name(puzzle, link.from)} to {puzzle.hidden(link).end.name()}"
 }
 
 fn end_name(puzzle: Puzzle, stitch: Int) -> Text { puzzle.stitches[stitch].end.name() }

@@ -1,0 +1,104 @@
+// All that a player has put on the back: the stitches that are sewn, and those that are crossed out
+// in chalk. Every move goes through here.
+import ./grid { Hole }
+import ./puzzle { Puzzle }
+import ./sewing { Refusal, Sewing }
+import ./thread { Link }
+
+pub type Board { pub readonly sewing: Sewing, pub readonly crosses: List<Link> }
+  // No stitch is ever both sewn and crossed out.
+  claim every link in @crosses { @sewing.thread.next.get(link.from) != some(some(link.to)) }
+  claim every link in @crosses { can_cross_out(@sewing, link) }
+  claim @crosses.all_distinct(link => link)
+
+// Any stitch within reach can be crossed out, right or wrong, except one that's sewn.
+pub fn can_cross_out(sewing: Sewing, link: Link) -> Bool {
+  0 <= link.from < sewing.thread.next.size
+    and 0 <= link.to < sewing.thread.next.size
+    and sewing.puzzle.can_reach(link)
+    and not sewing.thread.has(link)
+}
+
+pub fn Board.new(take sewing: Sewing) -> Board { Board { sewing, crosses: [] } }
+
+// Both lists may have come from storage. A stitch that's in both stays sewn.
+pub fn Board.restored(take puzzle: Puzzle, links: [Link], crosses: [Link]) -> Board {
+  claim result.sewing == Sewing.restored(old puzzle, links)
+  claim every link: Link {
+    result.crosses.has(link) == (crosses.has(link) and can_cross_out(result.sewing, link))
+  }
+
+  var board = Board(Sewing.restored(puzzle, links))
+  board.cross_out_all(crosses)
+  board
+}
+
+pub fn Board.is_empty(self) -> Bool { @sewing.thread.links().is_empty() and @crosses.is_empty() }
+
+// The rings that are crossed out for a bead, in the order of their columns and then their rows.
+pub fn Board.crossed_rings(self, from: Int) -> List<Hole> {
+  links = @crosses.filter(link => link.from == from)
+  links.map(link => @sewing.puzzle.hidden(link).end).sorted_by(hole => (hole.column, hole.row))
+}
+
+// A cross is the last reason to refuse a stitch.
+pub fn Board.sew(edit self, link: Link) {
+  require 0 <= link.from < @sewing.thread.next.size and 0 <= link.to < @sewing.thread.next.size
+  claim @crosses == old @crosses and @sewing.puzzle == old @sewing.puzzle
+  claim if fails { identical(self, old self) }
+  claim if succeeds {
+    @sewing.thread.next == (old @sewing.thread.next).with_item_at(link.from, some(link.to))
+  }
+
+  var sewing = copy @sewing
+  sewing.sew(link)
+  if @crosses.has(link) { fail Refusal.crossed_out }
+  @sewing = sewing
+}
+
+pub fn Board.unpick(edit self, from: Int) {
+  require 0 <= from < @sewing.thread.next.size
+  claim @crosses == old @crosses and @sewing.puzzle == old @sewing.puzzle
+  claim @sewing.thread.next == (old @sewing.thread.next).with_item_at(from, none)
+
+  @sewing.unpick(from)
+}
+
+// Crosses a stitch out, or rubs out the cross that it has.
+pub fn Board.chalk(edit self, link: Link) {
+  require 0 <= link.from < @sewing.thread.next.size and 0 <= link.to < @sewing.thread.next.size
+
+  // Chalk never sews or unpicks, and changes no cross but this one.
+  claim @sewing == old @sewing
+  claim if fails { identical(self, old self) }
+  claim if succeeds {
+    every other: Link {
+      (@crosses.has(other) != (old @crosses).has(other)) == (other == link)
+    }
+  }
+
+  spec hidden = (old @sewing).puzzle.hidden(link)
+  claim succeeds == (@sewing.puzzle.can_reach(link) and not @sewing.thread.has(link))
+  claim (fails Refusal.same_hole) == (hidden.start == hidden.end)
+  claim (fails Refusal.too_far(_))
+    == (hidden.start != hidden.end and hidden.length() > @sewing.puzzle.reach)
+  claim if fails Refusal.too_far(length) { length == hidden.length() }
+  claim (fails Refusal.sewn) == @sewing.thread.has(link)
+
+  @sewing.check_reach(link)
+  if @sewing.thread.has(link) { fail Refusal.sewn }
+  if @crosses.has(link) { @crosses.retain(other => other != link) } else { @crosses.push(link) }
+}
+
+// Crosses out each of these that can be, and rubs nothing out.
+pub fn Board.cross_out_all(edit self, links: [Link]) {
+  claim @sewing == old @sewing
+  claim every link: Link {
+    @crosses.has(link)
+      == ((old @crosses).has(link) or (links.has(link) and can_cross_out(@sewing, link)))
+  }
+
+  for link in links {
+    if can_cross_out(@sewing, link) and not @crosses.has(link) { @crosses.push(link) }
+  }
+}
