@@ -4,6 +4,7 @@
 
 :root {
   --gold: #ecc765;
+  --chalk: #a519b5;
   --font-heading: "Iowan Old Style", "Palatino Linotype", Palatino, Georgia, "Liberation Serif", serif;
   --font-size: 15px;
 }

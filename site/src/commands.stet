@@ -5,11 +5,12 @@ import ./game
 import ./keyboard
 import ./needle
 
-pub type Action = flip | hint | put_down | undo | redo
+pub type Action = flip | hint | switch_tool | put_down | undo | redo
 
 pub const all: List<Command<Action>> = [
   Command { id: Action.flip, label: "Flip the cloth", keys: "f" },
   Command { id: Action.hint, label: "Get a hint", keys: "h" },
+  Command { id: Action.switch_tool, label: "Switch between needle and chalk", keys: "c" },
   Command { id: Action.put_down, label: "Put the needle down", keys: "escape" },
   Command { id: Action.undo, label: "Undo", keys: "mod+z" },
   Command { id: Action.redo, label: "Redo", keys: "mod+shift+z" },
@@ -22,6 +23,7 @@ pub fn hear(event: KeyEvent) {
   match wanted {
     :flip => flip_and_focus()
     :hint => needle.ask_for_hint()
+    :switch_tool => needle.switch_tool()
     :put_down => needle.put_down()
     :undo => game.undo()
     :redo => game.redo()
@@ -40,8 +42,9 @@ action flip_and_focus() {
 pub fn offer_next_puzzle() {
   // Another tab may change the work while the question is open.
   asked_about = copy game.work
-  if not game.sewing.thread.links().is_empty() and not game.is_solved {
-    detail = "The same dragon gets a different hidden thread, and your stitches here are lost."
+  if not game.board.is_empty() and not game.is_solved {
+    detail =
+      "The same dragon gets a different hidden thread, and your stitches and chalk here are lost."
     if not await dialog.confirm("Leave this puzzle?", detail: detail, accept: "Leave it") { return }
   }
 

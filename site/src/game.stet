@@ -1,6 +1,7 @@
-// The puzzle that's in the hoop, and what has been sewn in it.
+// The puzzle that's in the hoop, and what has been sewn and chalked in it.
 import storage
 import extra/undo { History }
+import ./board { Board }
 import ./dragons { Dragon }
 import ./finale
 import ./hint { Hint, hint_for }
@@ -17,7 +18,7 @@ live last_dragon = storage.slot<Text>("dragon", "")
 
 pub var dragon = Dragon.from_name(@last_dragon.value) else Dragon.hatchling
 pub var side = Side.front
-pub var history = History<List<Link>>.new()
+pub var history = History<Board>.new()
 
 pub live work = @saved.value.work_on(@dragon)
 
@@ -29,7 +30,8 @@ tested claim @known_work == @work
 // Weaving is slow, so it follows just the number, and not all of the work.
 pub live number: Int = @work.number
 live answer = weave(@dragon, @number)
-pub live sewing = Sewing.restored(@answer.puzzle, @work.links)
+pub live board = Board.restored(@answer.puzzle, @work.links, @work.crosses)
+pub live sewing = @board.sewing
 pub live is_solved = @sewing.is_solved()
 pub live back = Face { size: @dragon.size, side: :back }
 
@@ -67,32 +69,39 @@ pub fn next_sleeper() -> Dragon? {
 pub fn next_puzzle(left: Work) {
   forget_moves()
   show(:back)
-  _ = save(left, Work { ..left, number: left.number + 1, links: [] })
+  _ = save(left, Work { ..left, number: left.number + 1, links: [], crosses: [] })
 }
 
 // Fails with a Refusal if the stitch would break a rule.
 pub fn sew(link: Link) {
-  var changed = copy @sewing
+  var changed = copy @board
   changed.sew(link)
   make_move(changed)
 }
 
 pub fn unpick(from: Int) {
-  var changed = copy @sewing
+  var changed = copy @board
   changed.unpick(from)
   make_move(changed)
 }
 
-pub fn start_over() { make_move(Sewing(@answer.puzzle)) }
+// Crosses a stitch out, or rubs its cross out. Fails with a Refusal if it's sewn or out of reach.
+pub fn chalk(link: Link) {
+  var changed = copy @board
+  changed.chalk(link)
+  make_move(changed)
+}
+
+pub fn start_over() { make_move(Board(Sewing(@answer.puzzle))) }
 
 pub fn undo() {
-  var links = @sewing.thread.links()
-  if @history.undo(edit links) { keep(Sewing.restored(@answer.puzzle, links)) }
+  var changed = copy @board
+  if @history.undo(edit changed) { keep(changed) }
 }
 
 pub fn redo() {
-  var links = @sewing.thread.links()
-  if @history.redo(edit links) { keep(Sewing.restored(@answer.puzzle, links)) }
+  var changed = copy @board
+  if @history.redo(edit changed) { keep(changed) }
 }
 
 fn hear_other_tab() {
@@ -107,17 +116,23 @@ fn forget_moves() {
   @known_work = @work
 }
 
-fn make_move(changed: Sewing) {
-  if changed != @sewing { @history.record(@sewing.thread.links()) }
+fn make_move(changed: Board) {
+  if changed != @board { @history.record(@board) }
   keep(changed)
 }
 
-// Stitches only change on the back, so that's turned up for the player to see.
-fn keep(changed: Sewing) {
+// Stitches and chalk only change on the back, so that's turned up for the player to see.
+fn keep(changed: Board) {
   show(:back)
-  was_ever_solved = @work.was_ever_solved or changed.is_solved()
-  is_kept = save(@work, Work { ..@work, links: changed.thread.links(), was_ever_solved })
-  if is_kept and changed.is_solved() { finale.begin() }
+  is_only_chalk = changed.sewing == @sewing and changed.crosses != @board.crosses
+  is_kept = save(@work, Work {
+    ..@work,
+    links: changed.sewing.thread.links(),
+    crosses: changed.crosses,
+    was_ever_solved: @work.was_ever_solved or changed.sewing.is_solved(),
+  })
+
+  if is_kept and changed.sewing.is_solved() and not is_only_chalk { finale.begin() }
 }
 
 // Returns false, and tells the player, if another tab has changed the work since it was seen.

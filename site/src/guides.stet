@@ -10,7 +10,7 @@ import ./thread { Link }
 pub view Reach() {
   held = needle.held else return
   puzzle = game.sewing.puzzle
-  given = puzzle.given_length(held)
+  given = needle.exact_length(held)
   steps = given else puzzle.reach
   middle = game.back.place(puzzle.stitches[held].end)
 

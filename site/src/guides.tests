@@ -1,17 +1,12 @@
 import test_tabs { BrowserTab, css }
 import ./dragons { Dragon }
 import ./playing {
-  click_at, click_hole, drag, open_back, open_saved, point_to, sew, sewn_count, status,
+  click_at, click_hole, drag, has_lines, open_back, open_saved, point_to, sew, sewn_count, status,
 }
 import ./sewing { Sewing }
 import ./weaver { weave }
 
 with test_tabs
-
-fn has_lines(tab: BrowserTab, group: Str, lines: [Text]) -> Bool {
-  tab.count(css("{group} polyline")) == lines.size
-    and lines.all(points => tab.count(css("{group} polyline[points='{points}']")) == 1)
-}
 
 test "a stitch that would close a loop early is refused, and the whole loop is drawn" {
   tab = open_back()

@@ -31,5 +31,5 @@ fn move(from: Hole, direction: Direction) {
 }
 
 fn unpick_at(hole: Hole) {
-  game.unpick(game.sewing.puzzle.stitch_ending_at(hole) else return)
+  needle.try_unpick(game.sewing.puzzle.stitch_ending_at(hole) else return)
 }

@@ -45,7 +45,7 @@ pub view HoleMark(hole: Hole) {
     class.offered={needle.can_reach(hole)}
     transform="translate({place.x} {place.y})"
     role="button"
-    aria-label={words.hole_label(game.sewing, hole)}
+    aria-label={words.hole_label(game.sewing, hole, shown_crosses(hole))}
     tabindex={if hole == keyboard.tab_stop { 0 } else { -1 }}
     on.focus={keyboard.focus_came_to(hole)}
     on.keydown={keyboard.press_at(hole, event)}
@@ -69,6 +69,14 @@ view End(stitch: Int) {
   } else if is_loose {
     <circle class="bead" r="0.19"/>
   }
+}
+
+// The rings that are crossed out for the bead at this hole. A sewn bead's only show while it's
+// held.
+fn shown_crosses(hole: Hole) -> List<Hole> {
+  from = game.sewing.puzzle.stitch_ending_at(hole) else return []
+  if game.sewing.thread.next[from] is not none and needle.held != from { return [] }
+  game.board.crossed_rings(from)
 }
 
 fn verdict_on(clue: Clue) -> Verdict { game.sewing.puzzle.verdict(game.sewing.thread, clue) }

@@ -1,9 +1,12 @@
-// The needle: which loose end it holds, and what became of the last thing that it tried.
+// The needle, or the chalk in its place: which end it holds, and what became of the last thing that
+// it tried.
 import ./game
 import ./grid { Hole }
 import ./hint { Hint }
 import ./sewing { Refusal }
 import ./thread { Link }
+
+pub type Tool = needle | chalk
 
 pub type Notice =
   | no_bead(Hole)
@@ -12,7 +15,9 @@ pub type Notice =
   | hint(Hint)
   | overtaken
 
-// This is the visible stitch whose end is on the needle.
+pub var tool = Tool.needle
+
+// This is the visible stitch whose end is held.
 pub var held: Int? = none
 pub var notice: Notice? = none
 
@@ -29,12 +34,18 @@ pub fn put_down() {
   @notice = none
 }
 
+// A hint stays, since its buttons work with either tool.
+pub fn switch_tool() {
+  @tool = if @tool == :needle { Tool.chalk } else { Tool.needle }
+  if @notice is not some(:hint(_)) { @notice = none }
+}
+
 pub fn pick_up(hole: Hole) {
   @held = game.sewing.puzzle.stitch_ending_at(hole)
   @notice = if @held is none { Notice.no_bead(hole) } else { none }
 }
 
-// Sews from the end that's held to this hole. Going back to its own hole just lets go of it.
+// Sews or chalks from the end that's held to this hole. Going back to its own hole just lets go.
 pub fn push_through(hole: Hole) {
   from = @held else return
   put_down()
@@ -45,11 +56,22 @@ pub fn push_through(hole: Hole) {
     return
   }
 
-  try_link(Link { from, to })
+  try_link(@tool, Link { from, to })
 }
 
-pub fn try_link(link: Link) {
-  game.sew(link) catch refusal { @notice = Notice.refused(link, refusal) }
+pub fn try_link(using: Tool, link: Link) {
+  match using {
+    :needle => game.sew(link) catch refusal { @notice = Notice.refused(link, refusal) }
+    :chalk => game.chalk(link) catch refusal { @notice = Notice.refused(link, refusal) }
+  }
+}
+
+// Chalk never unpicks.
+pub fn try_unpick(from: Int) {
+  if @tool == :needle { return game.unpick(from) }
+  to = game.sewing.thread.next[from] else return
+  put_down()
+  @notice = Notice.refused(Link { from, to }, :sewn)
 }
 
 pub fn ask_for_hint() {
@@ -69,11 +91,16 @@ pub fn is_at(hole: Hole) -> Bool {
   @held is some(stitch) and game.sewing.puzzle.stitches[stitch].end == hole
 }
 
+// The one length that the tool is offered from this end, if any. Chalk is for wrong lengths too.
+pub fn exact_length(from: Int) -> Int? {
+  if @tool == :needle { game.sewing.puzzle.given_length(from) } else { none }
+}
+
 // Whether this hole is the right distance from the needle. The other clues are left to the player.
 pub fn can_reach(hole: Hole) -> Bool {
   from = @held else return false
   puzzle = game.sewing.puzzle
   link = Link { from, to: puzzle.stitch_starting_at(hole) else return false }
   steps = puzzle.hidden(link).length()
-  puzzle.can_reach(link) and (puzzle.given_length(from) else steps) == steps
+  puzzle.can_reach(link) and (exact_length(from) else steps) == steps
 }

@@ -9,7 +9,7 @@ pub view Panel() {
   <section class="work" aria-label="This puzzle">
     <Tally/>
     <Status/>
-    // There are always two, so that the toolbar never moves. Onward comes first, so that a second
+    // There are always three, so that the toolbar never moves. Onward comes first, so that a second
     // click on it only flips the cloth.
     <div class="buttons">
       if game.is_solved { <Onward/> }
@@ -17,6 +17,9 @@ pub view Panel() {
       if not game.is_solved {
         <button on.click={needle.ask_for_hint()}><Icon name={icons.lightbulb}/>"Hint"</button>
       }
+      <button aria-pressed={needle.tool == :chalk} on.click={needle.switch_tool()}>
+        <Icon name={icons.pencil}/>"Chalk"
+      </button>
     </div>
     <Toolbar/>
   </section>
@@ -52,11 +55,7 @@ view Toolbar() {
     <button class="ghost small" disabled={not game.history.can_redo()} on.click={game.redo()}>
       "Redo"
     </button>
-    <button
-      class="ghost small"
-      disabled={game.sewing.thread.links().is_empty()}
-      on.click={game.start_over()}
-    >
+    <button class="ghost small" disabled={game.board.is_empty()} on.click={game.start_over()}>
       "Start over"
     </button>
     <button class="ghost small" on.click={await commands.offer_next_puzzle()}>"New puzzle"</button>

@@ -78,6 +78,13 @@ pub fn sew(tab: BrowserTab, stitches: [Text]) {
   }
 }
 
+// Takes the chalk, goes over these stitches, and takes the needle again.
+pub fn chalk(tab: BrowserTab, stitches: [Text]) {
+  tab.press("c")
+  sew(tab, stitches)
+  tab.press("c")
+}
+
 pub fn status(tab: BrowserTab) -> Text { tab.texts(css(".note p")).join(" ") }
 
 pub fn label_of(tab: BrowserTab, hole: Str) -> Text {
@@ -85,3 +92,15 @@ pub fn label_of(tab: BrowserTab, hole: Str) -> Text {
 }
 
 pub fn sewn_count(tab: BrowserTab) -> Int { tab.count(css(".back .sewn")) }
+
+// The rings that a bead's label gives as crossed out.
+pub fn crossed_from(tab: BrowserTab, hole: Str) -> List<Text> {
+  label = label_of(tab, hole)
+  (_, some(rest)) = label.cut_text("crossed out to ") else return []
+  rest.cut(',').0.words().list().filter(word => word != "and").map(word => "{word}")
+}
+
+pub fn has_lines(tab: BrowserTab, group: Str, lines: [Text]) -> Bool {
+  tab.count(css("{group} polyline")) == lines.size
+    and lines.all(points => tab.count(css("{group} polyline[points='{points}']")) == 1)
+}

@@ -57,7 +57,7 @@ fn tap(point: Point) {
   if needle.held is not none { return drop(point) }
   match aim.target_at(game.sewing, game.back, point) {
     :hole(hole) => needle.pick_up(hole)
-    :thread(from) => game.unpick(from)
+    :thread(from) => needle.try_unpick(from)
     :bare_cloth => needle.put_down()
   }
 }

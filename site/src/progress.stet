@@ -6,7 +6,12 @@ import ./thread { Link }
 type PuzzleNumber = Int where it >= 1
 
 // The puzzle itself isn't kept, since its number weaves it again.
-pub data Work { number: PuzzleNumber = 1, links: List<Link> = [], was_ever_solved: Bool = false }
+pub data Work {
+  number: PuzzleNumber = 1,
+  links: List<Link> = [],
+  crosses: List<Link> = [],
+  was_ever_solved: Bool = false,
+}
 
 // Each dragon's work is under its name. It's private, so that every save goes through `replace`.
 pub type Progress { works: Map<Text, Work> = Map() }

@@ -70,7 +70,7 @@ pub spec fn are_links_of(links: [Link], thread: Thread) -> Bool {
     }
 }
 
-// The page saves a game, and keeps each step for Undo, as its links.
+// The page saves a game's stitches as its links.
 pub proof fn saved_game_comes_back(game: Sewing) {
   claim Sewing.restored(game.puzzle, game.thread.links()) == game
 }

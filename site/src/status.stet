@@ -15,10 +15,14 @@ pub view Status() {
 // A button for whatever the message suggests.
 view Offer() {
   if needle.notice is some(:hint(:forced(deduction, _))) {
-    <button class="small" on.click={needle.try_link(deduction.link)}>"Sew it for me"</button>
+    <button class="small" on.click={needle.try_link(:needle, deduction.link)}>
+      "Sew it for me"
+    </button>
   } else if needle.notice is some(:hint(:mistake(link))) {
     <button class="small" on.click={game.unpick(link.from)}>"Unpick it"</button>
-  } else if needle.held is some(held) and game.sewing.thread.next[held] is not none {
+  } else if needle.tool == :needle
+      and needle.held is some(held)
+      and game.sewing.thread.next[held] is not none {
     <button class="small" on.click={game.unpick(held)}>"Unpick it"</button>
   } else if game.is_solved {
     <Scrubber/>
@@ -27,7 +31,7 @@ view Offer() {
 
 fn message() -> Text {
   if needle.notice is some(notice) { return words.notice(game.sewing.puzzle, notice) }
-  if needle.held is some(held) { return words.holding(game.sewing.puzzle, held) }
+  if needle.held is some(held) { return words.holding(game.sewing.puzzle, needle.tool, held) }
   if finale.is_awake and game.next_sleeper() is none {
     return "One unbroken thread, front and back. All five dragons are awake!"
   }
@@ -44,5 +48,5 @@ fn message() -> Text {
     return "The dragon sleeps until you find the other half of its thread, which is on the back."
   }
 
-  words.progress(game.sewing)
+  words.progress(game.sewing, needle.tool)
 }

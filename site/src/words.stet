@@ -1,13 +1,17 @@
 // What the page says about the cloth.
 import ./deduction { Deduction, Obstacle }
 import ./grid { Hole, Square }
-import ./needle { Notice }
+import ./needle { Notice, Tool }
 import ./puzzle { Clue, Puzzle }
 import ./sewing { Refusal, Sewing }
 import ./thread { Link }
 
-pub fn progress(sewing: Sewing) -> Text {
+pub fn progress(sewing: Sewing, tool: Tool) -> Text {
   if sewing.broken_clues().first() is some(clue) { return broken_clue(sewing, clue) }
+  if tool == :chalk {
+    return "The chalk is in hand. Go from a bead to a ring to cross that stitch out, and again to rub the cross out."
+  }
+
   if sewing.thread.links().is_empty() {
     return "Drag from a gold bead to a ring at another hole, or tap one and then the other."
   }
@@ -26,7 +30,11 @@ fn broken_clue(sewing: Sewing, clue: Clue) -> Text {
   }
 }
 
-pub fn holding(puzzle: Puzzle, stitch: Int) -> Text {
+pub fn holding(puzzle: Puzzle, tool: Tool, stitch: Int) -> Text {
+  if tool == :chalk {
+    return "The chalk is at {end_name(puzzle, stitch)}. Choose a ring up to {puzzle.reach} steps away, to cross it out or to rub its cross out."
+  }
+
   distance = match puzzle.given_length(stitch) {
     some(steps) => "exactly {steps.with_noun("step", "steps")}"
     none => "up to {puzzle.reach} steps"
@@ -40,7 +48,8 @@ pub fn notice(puzzle: Puzzle, what: Notice) -> Text {
     :no_bead(hole) => "No stitch ends at {hole.name()}. Start from a gold bead."
     :no_ring(hole) => "No stitch starts at {hole.name()}. Take the thread to a ring."
     :refused(link, refusal) => why_refused(puzzle, link, refusal)
-    :hint(:mistake(link)) => "The stitch from {link_name(puzzle, link)} isn't where the thread went."
+    :hint(:mistake(link)) =>
+      "The stitch from {link_name(puzzle, link)} isn't where the thread went."
     :hint(:forced(deduction, obstacles)) =>
       what_is_forced(puzzle, deduction) + why_no_other(obstacles)
     :overtaken =>
@@ -89,7 +98,7 @@ fn link_name(puzzle: Puzzle, link: Link) -> Text {
 
 fn end_name(puzzle: Puzzle, stitch: Int) -> Text { puzzle.stitches[stitch].end.name() }
 
-pub fn hole_label(sewing: Sewing, hole: Hole) -> Text {
+pub fn hole_label(sewing: Sewing, hole: Hole, crossed: [Hole]) -> Text {
   var parts: List<Text> = [hole.name()]
   if sewing.puzzle.stitch_ending_at(hole) is some(stitch) {
     parts.push(match sewing.thread.next[stitch] {
@@ -98,6 +107,9 @@ pub fn hole_label(sewing: Sewing, hole: Hole) -> Text {
     })
 
     if sewing.puzzle.given_length(stitch) is some(steps) { parts.push("length {steps}") }
+    if not crossed.is_empty() {
+      parts.push("crossed out to {crossed.map(ring => ring.name()).join(" and ")}")
+    }
   }
 
   if sewing.has_free_start(hole) { parts.push("ring") }
