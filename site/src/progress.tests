@@ -1,20 +1,23 @@
 import random
 import test_tabs { BrowserTab, css, open_tab }
-import ./playing { answer, label_of, open_back, open_saved, sew, sewn_count, status }
+import ./playing {
+  answer, chalk, crossed_from, label_of, open_back, open_saved, sew, sewn_count, status,
+}
 import ./weaver { weave }
 
 with test_tabs
 
 // What the page should remember of one dragon, in plain lists. A stitch is written as "F1 F3".
-data Cloth { number: Int = 1, stitches: List<Text> = [] }
-data Memory { earlier: List<List<Text>> = [], later: List<List<Text>> = [] }
+data Cloth { number: Int = 1, stitches: List<Text> = [], crosses: List<Text> = [] }
+data Memory { earlier: List<Cloth> = [], later: List<Cloth> = [] }
 
-type Move = sew | unpick | undo | redo | start_over | new_puzzle | other_dragon | reload
+type Move = sew | chalk | unpick | undo | redo | start_over | new_puzzle | other_dragon | reload
 
-// Sewing comes up most, so that there's something to lose.
-const moves: List<Move> = Move.all + [Move.sew, :sew, :sew, :sew, :undo, :undo, :redo]
+// Sewing and chalking come up most, so that there's something to lose.
+const moves: List<Move> =
+  Move.all + [Move.sew, :sew, :sew, :sew, :chalk, :chalk, :chalk, :undo, :undo, :redo]
 
-// No two of these share a ring or make a loop, on either dragon, so each is always accepted.
+// No two of these share a ring or make a loop, on either dragon, so only a cross refuses one.
 const legal: List<Text> = ["C2 C4", "C2 F1", "F1 E3", "A3 C2"]
 
 fn shown_stitches(tab: BrowserTab) -> List<Text> {
@@ -23,14 +26,27 @@ fn shown_stitches(tab: BrowserTab) -> List<Text> {
   shown.sorted()
 }
 
+// Each bead is picked up, since a sewn one hides its crosses until then.
+fn shown_crosses(tab: BrowserTab) -> List<Text> {
+  var shown = List<Text>()
+  for bead in ["A3", "C2", "F1"] {
+    sew(tab, [bead])
+    for ring in crossed_from(tab, bead) { shown.push("{bead} {ring}") }
+    tab.press("escape")
+  }
+
+  shown
+}
+
 fn show_back(tab: BrowserTab) {
   if tab.is_visible("Flip to the back") { tab.click("Flip to the back") }
 }
 
-fn Cloth.change_to(edit self, stitches: [Text], edit memory: Memory) {
-  if stitches.sorted() == @stitches { return }
-  memory = Memory { earlier: memory.earlier + [@stitches] }
-  @stitches = stitches.sorted()
+fn Cloth.change_to(edit self, stitches: [Text], crosses: [Text], edit memory: Memory) {
+  changed = Cloth { number: @number, stitches: stitches.sorted(), crosses: crosses.sorted() }
+  if changed == self { return }
+  memory = Memory { earlier: memory.earlier + [self] }
+  self = changed
 }
 
 test "sewing, Undo, new puzzles, changing dragons and reloading agree with plain lists" {
@@ -39,35 +55,42 @@ test "sewing, Undo, new puzzles, changing dragons and reloading agree with plain
   tab = open_back()
   var rng = random.new(each(1..=4))
   var cloths = [Cloth {}, Cloth {}], current = 0, memory = Memory {}
-  for _ in 0..60 {
+  for _ in 0..80 {
     stitch = legal[rng.below(legal.size)]
     bead = stitch[..2]
     edit cloth = cloths[current]
     others = cloth.stitches.filter(it => not it.starts_with(bead))
+    (stitches, crosses) = (copy cloth.stitches, copy cloth.crosses)
+    is_empty = stitches.is_empty() and crosses.is_empty()
     match moves[rng.below(moves.size)] {
       :sew => {
         sew(tab, [stitch])
-        cloth.change_to(others + [stitch], edit memory)
+        if not crosses.has(stitch) { cloth.change_to(others + [stitch], crosses, edit memory) }
+      }
+      :chalk => {
+        chalk(tab, [stitch])
+        toggled = legal.filter(it => crosses.has(it) != (it == stitch))
+        if not stitches.has(stitch) { cloth.change_to(stitches, toggled, edit memory) }
       }
       :unpick => {
         tab.press_in(css("#hole-{bead}"), "backspace")
-        cloth.change_to(others, edit memory)
+        cloth.change_to(others, crosses, edit memory)
       }
       :undo => {
         tab.press("ctrl+z")
-        if memory.earlier.pop() is some(it) { memory.later.push(replace(edit cloth.stitches, it)) }
+        if memory.earlier.pop() is some(it) { memory.later.push(replace(edit cloth, it)) }
       }
       :redo => {
         tab.press("ctrl+shift+z")
-        if memory.later.pop() is some(it) { memory.earlier.push(replace(edit cloth.stitches, it)) }
+        if memory.later.pop() is some(it) { memory.earlier.push(replace(edit cloth, it)) }
       }
       :start_over => {
-        if not cloth.stitches.is_empty() { tab.click("Start over") }
-        cloth.change_to([], edit memory)
+        if not is_empty { tab.click("Start over") }
+        cloth.change_to([], [], edit memory)
       }
       :new_puzzle => {
         tab.click("New puzzle")
-        if not cloth.stitches.is_empty() { tab.click("Leave it") }
+        if not is_empty { tab.click("Leave it") }
         cloth = Cloth { number: cloth.number + 1 }
         memory = Memory {}
       }
@@ -85,6 +108,7 @@ test "sewing, Undo, new puzzles, changing dragons and reloading agree with plain
     show_back(tab)
     expect tab.texts(css(".tally h2")) == ["{titles[current]} no. {cloths[current].number}"]
     expect shown_stitches(tab) == cloths[current].stitches
+    expect shown_crosses(tab) == cloths[current].crosses
     expect tab.is_disabled("Undo") == memory.earlier.is_empty()
     expect tab.is_disabled("Redo") == memory.later.is_empty()
   }
@@ -157,6 +181,7 @@ test "a yes to leaving one puzzle doesn't throw away the next, which another tab
 const other_tabs_work: List<Text> = [
   `{"number":1,"links":[{"from":1,"to":5},{"from":7,"to":6},{"from":11,"to":13}]}`,
   `{"number":1,"links":[{"from":1,"to":5},{"from":7,"to":6}],"was_ever_solved":true}`,
+  `{"number":1,"links":[{"from":1,"to":5},{"from":7,"to":6}],"crosses":[{"from":0,"to":2}]}`,
   `{"number":2,"links":[{"from":1,"to":5},{"from":7,"to":6}]}`,
 ]
 
@@ -165,7 +190,7 @@ test "no move of any kind is saved over work that the player hasn't seen" {
   tab = open_back()
   sew(tab, ["F1 F3", "I5 I2", "B7 A4"])
   tab.click("Undo")
-  move = each(Move.sew, :unpick, :undo, :redo, :start_over, :new_puzzle)
+  move = each(Move.sew, :chalk, :unpick, :undo, :redo, :start_over, :new_puzzle)
   if move == :new_puzzle { tab.click("New puzzle") }
 
   // A save that's heard is only hidden from a player who has a question in front of the cloth.
@@ -179,6 +204,10 @@ test "no move of any kind is saved over work that the player hasn't seen" {
   before = json.decode<Progress>(tab.stored(:local, "progress") else "")
   match move {
     :sew => sew(tab, ["G7 I7"])
+    :chalk => {
+      tab.press("c")
+      sew(tab, ["G7 I7"])
+    }
     :unpick => tab.press_in(css("#hole-F1"), "delete")
     :undo => tab.click("Undo")
     :redo => tab.click("Redo")
@@ -193,6 +222,7 @@ test "no move of any kind is saved over work that the player hasn't seen" {
   expect tab.texts(css(".tally h2")) == ["Hatchling no. {theirs.number}"]
   expect sewn_count(tab) == theirs.links.size and tab.is_disabled("Undo")
   expect status(tab).starts_with("Another tab has changed this puzzle")
+  if move == :chalk { tab.press("c") }
   sew(tab, ["G7 I7"])
   tab.reload()
   expect sewn_count(tab) == theirs.links.size + 1
@@ -238,4 +268,25 @@ test "a save that takes in another dragon's work, unheard until then, can still 
   sew(tab, ["F1 F3"])
   tab.press("ctrl+z")
   expect sewn_count(tab) == 0 and not tab.is_disabled("Redo")
+}
+
+test "a save from before there was chalk opens whole, with none" {
+  tab = open_tab("/")
+  work = `{"number":2,"links":[{"from":1,"to":5},{"from":7,"to":6}],"was_ever_solved":true}`
+  tab.store(:local, "progress", `{"works":{"hatchling":` + work + "}}")
+  tab.reload()
+  expect tab.texts(css(".tally h2")) == ["Hatchling no. 2"] and tab.is_visible("Hatchling, solved")
+  show_back(tab)
+  expect sewn_count(tab) == 2 and shown_crosses(tab).is_empty()
+}
+
+test "a saved cross on a sewn stitch is dropped, and unpicking doesn't bring it back" {
+  tab = open_back()
+  work = `{"links":[{"from":1,"to":5}],"crosses":[{"from":1,"to":5},{"from":1,"to":3}]}`
+  tab.store(:local, "progress", `{"works":{"hatchling":` + work + "}}")
+  tab.reload()
+  show_back(tab)
+  expect label_of(tab, "F1").contains("sewn to F3") and shown_crosses(tab) == ["F1 E3"]
+  tab.press_in(css("#hole-F1"), "delete")
+  expect sewn_count(tab) == 0 and shown_crosses(tab) == ["F1 E3"]
 }
