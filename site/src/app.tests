@@ -16,6 +16,7 @@ test "the keys are listed, and do nothing while the list is open" {
   tab = open_tab("/")
   tab.click("Play with the keyboard")
   expect tab.has_text(css("dialog"), "Flip the cloth")
+  expect tab.has_text(css("dialog"), "Switch between needle and chalk")
   tab.press("f")
   tab.click("Close")
   expect tab.count(css("dialog")) == 0 and tab.count(css(".turned")) == 0

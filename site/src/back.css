@@ -13,7 +13,8 @@
 
 .back :global(text) { dominant-baseline: central }
 
-.rulers { fill: #6f5d3e; font-weight: 400 }
+.rulers, .tool-needle { fill: #6f5d3e; font-weight: 400 }
+.tool-chalk { fill: var(--chalk) }
 
 .silhouette { fill: #8a6a2a; opacity: 0.09 }
 

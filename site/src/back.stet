@@ -4,6 +4,7 @@ import ./game
 import ./grid { Hole, column_name }
 import ./guides { EarlyLoop, HintMark, Reach, Strand }
 import ./marks { HoleMark, SquareCount, SquareTint }
+import ./needle
 import ./pointer
 import ./threads { HiddenStitches, ThreadOnNeedle }
 
@@ -20,6 +21,7 @@ pub view Back() {
     on.pointercancel={pointer.cancel()}
   >
     <Rulers/>
+    <ToolInHand/>
     <polygon class="silhouette" points={game.back.points(game.dragon.outline())}/>
     for at, clue in game.sewing.puzzle.clues key at { <SquareTint clue={clue}/> }
     <Holes face={game.back}/>
@@ -42,6 +44,21 @@ view Rulers() {
       <text x="-0.74" y={at}>"{at + 1}"</text>
     }
   </g>
+}
+
+// On a phone, the Chalk button may be off the screen.
+view ToolInHand() {
+  last = F64(game.back.size - 1)
+
+  <text
+    class="in-hand tool-{needle.tool.name}"
+    x={last / 2.0}
+    y={last + 0.78}
+    font-size={0.16 + game.back.width() / 50.0}
+    aria-live="polite"
+  >
+    if needle.tool == :chalk { "Chalk in hand" } else { "Needle in hand" }
+  </text>
 }
 
 // The visible stitches show faintly through the cloth, each with an arrow for its direction.

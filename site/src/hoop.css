@@ -44,6 +44,8 @@
   box-shadow: inset 0 2px 10px rgb(0 0 0 / 0.5), 0 0 0 1px rgb(50 25 0 / 0.7);
 }
 
+.cloth.chalking { box-shadow: inset 0 0 12px var(--chalk), 0 0 0 4px var(--chalk) }
+
 .cloth > :global(svg) { display: block; width: 100%; height: 100% }
 
 .face-front {

@@ -2,6 +2,7 @@
 import ./back { Back }
 import ./front { Front }
 import ./game
+import ./needle
 
 pub view Hoop() {
   <div class="hoop" class.turned={game.side == :back}>
@@ -14,7 +15,7 @@ pub view Hoop() {
       <div class="cloth"><Front dragon={game.dragon}/></div>
     </div>
     <div class="face face-back" inert={game.side != :back}>
-      <div class="cloth"><Back/></div>
+      <div class="cloth" class.chalking={needle.tool == :chalk}><Back/></div>
     </div>
   </div>
 }

@@ -20,3 +20,6 @@ rect { fill: #d3cbc0; stroke: #8b8aa6 }
 .ring { fill: none; stroke: #24306b; stroke-width: 1.5 }
 .thread { stroke: #b9851b; stroke-width: 2.6; stroke-linecap: round }
 .dashes { stroke: #8f7b55; stroke-width: 1.3; stroke-dasharray: 3 2 }
+circle.chalk-mark { fill: var(--chalk) }
+path.chalk-mark { stroke: white }
+.cross { stroke: var(--chalk); stroke-width: 2.6 }

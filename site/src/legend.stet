@@ -25,6 +25,13 @@ pub view Legend() {
         <path class="dashes" d="M8 21L14 6M30 7L25 22"/>
         <path class="thread" d="M14 6L30 7M25 22L8 21"/>
       </Rule>
+      <Rule text="Chalk crosses out a stitch that you've ruled out, and going over it again rubs it out. The bead gets a mark toward that ring.">
+        <circle class="bead" cx="7" cy="14" r="4.5"/>
+        <circle class="chalk-mark" cx="14" cy="14" r="3.5"/>
+        <path class="chalk-mark" d="M12.5 12.5l3 3m0 -3l-3 3"/>
+        <circle class="ring" cx="28" cy="14" r="6.5"/>
+        <path class="cross" d="M22 8l12 12m0 -12l-12 12"/>
+      </Rule>
     </ul>
     <button class="link" on.click={@shows_keys = true}>"Play with the keyboard"</button>
   </section>
@@ -44,6 +51,10 @@ view Keys(on.close) {
     <p>
       "On the back, the arrows move from hole to hole. Enter picks up a bead, and then sews it to "
       "a ring. Delete unpicks the stitch that leaves a hole."
+    </p>
+    <p>
+      "With the chalk in hand, Enter crosses the stitch out instead, or rubs its cross out. Chalk "
+      "never sews or unpicks."
     </p>
     <shortcuts.Sheet commands={commands.all}/>
     <footer><button on.click={on.close()}>"Close"</button></footer>

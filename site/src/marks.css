@@ -28,3 +28,12 @@
 
 .offered .ring { fill: var(--guide); fill-opacity: 0.2; stroke: var(--guide); stroke-width: 0.1 }
 .held .bead { fill: #ffe9a6; stroke: #d9620a; stroke-width: 0.09 }
+
+.chalk-mark circle { fill: var(--chalk) }
+.chalk-mark path { stroke: white; stroke-width: 0.035; stroke-linecap: round }
+
+.ring-cross { stroke: var(--chalk); stroke-width: 0.15 }
+.crossed .ring { stroke-opacity: 0.3 }
+
+/* A crossed ring's own marks would blur its cross. */
+.crossed .chalk-mark { opacity: 0.3 }

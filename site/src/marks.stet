@@ -1,9 +1,10 @@
-// The marks on the back: the clues, and the loose ends and free starts that are left to join.
+// The marks on the back: the clues, the loose ends and free starts, and the player's chalk crosses.
 import ./game
 import ./grid { Hole }
 import ./keyboard
 import ./needle
 import ./puzzle { Clue, Verdict }
+import ./rim
 import ./words
 
 pub view SquareTint(clue: Clue) {
@@ -37,15 +38,18 @@ pub view SquareCount(clue: Clue) {
 
 pub view HoleMark(hole: Hole) {
   place = game.back.place(hole)
+  crosses = shown_crosses(hole)
+  is_crossed = needle.held is some(held) and game.board.crossed_rings(held).has(hole)
 
   <g
     id="hole-{hole.name()}"
     class="hole"
     class.held={needle.is_at(hole)}
-    class.offered={needle.can_reach(hole)}
+    class.offered={needle.can_reach(hole) and not is_crossed}
+    class.crossed={is_crossed}
     transform="translate({place.x} {place.y})"
     role="button"
-    aria-label={words.hole_label(game.sewing, hole, shown_crosses(hole))}
+    aria-label={words.hole_label(game.sewing, hole, crosses)}
     tabindex={if hole == keyboard.tab_stop { 0 } else { -1 }}
     on.focus={keyboard.focus_came_to(hole)}
     on.keydown={keyboard.press_at(hole, event)}
@@ -54,6 +58,25 @@ pub view HoleMark(hole: Hole) {
     <circle class="eyelet" r="0.1"/>
     if game.sewing.has_free_start(hole) { <circle class="ring" r="0.36"/> }
     if game.sewing.puzzle.stitch_ending_at(hole) is some(stitch) { <End stitch={stitch}/> }
+    for at, mark in rim.mark_places(place, crosses.map(ring => game.back.place(ring))) key at {
+      <g class="chalk-mark" transform="translate({mark.x.to_fixed(3)} {mark.y.to_fixed(3)})">
+        <circle r={rim.mark_radius}/>
+        <path d="M-0.05 -0.05l0.1 0.1m0 -0.1l-0.1 0.1"/>
+      </g>
+    }
+    if is_crossed { <RingCross hole={hole}/> }
+  </g>
+}
+
+// It's drawn as four arms, so that it can leave a gap for a bead's number.
+view RingCross(hole: Hole) {
+  puzzle = game.sewing.puzzle
+  has_number = puzzle.stitch_ending_at(hole) is some(end) and puzzle.given_length(end) is not none
+
+  <g class="ring-cross">
+    for degrees in [45, 135, 225, 315] {
+      <line transform="rotate({degrees})" x1={if has_number { 0.23 } else { 0.0 }} x2="0.48"/>
+    }
   </g>
 }
 

@@ -1,7 +1,7 @@
 import test_tabs { BrowserTab, css, wait }
 import ./playing {
-  answer, chalk, click_at, click_hole, crossed_from, drag, has_lines, label_of, open_back, sew,
-  sewn_count, status,
+  answer, chalk, click_at, click_hole, crossed_from, drag, has_lines, label_of, open_back, point_to,
+  sew, sewn_count, status,
 }
 
 with test_tabs
@@ -109,4 +109,14 @@ test "chalk on a solved cloth doesn't start the show again, or make New puzzle a
   expect tab.count(css(".turned")) == 1
   tab.click("New puzzle")
   expect tab.texts(css(".tally h2")) == ["Hatchling no. 2"] and crossed_from(tab, "F1").is_empty()
+}
+
+test "the cloth says which tool is in hand, and chalk trails no thread" {
+  tab = open_back()
+  click_hole(tab, "F3")
+  point_to(tab, "F6")
+  expect tab.texts(css(".in-hand")) == ["Needle in hand"] and tab.count(css(".trailing .gold")) == 1
+  tab.press("c")
+  expect tab.texts(css(".chalking .in-hand")) == ["Chalk in hand"]
+  expect tab.count(css(".trailing .gold")) == 0 and tab.count(css(".chalk-stroke")) == 1
 }

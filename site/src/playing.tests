@@ -18,6 +18,10 @@ pub fn open_back() -> BrowserTab {
   tab
 }
 
+fn saved_text(links: [Link]) -> Text {
+  links.map(link => "\{\"from\":{link.from},\"to\":{link.to}}").join(",")
+}
+
 // Opens the back of a saved game. Its text is spelled out, since that's what people's browsers
 // hold.
 pub fn open_saved(
@@ -25,9 +29,10 @@ pub fn open_saved(
   links: [Link],
   number: Int = 1,
   has_touch: Bool = false,
+  crosses: [Link] = [],
 ) -> BrowserTab {
-  sewn = links.map(link => "\{\"from\":{link.from},\"to\":{link.to}}").join(",")
-  work = "\{\"number\":{number},\"links\":[{sewn}]}"
+  chalked = if crosses.is_empty() { "" } else { ",\"crosses\":[{saved_text(crosses)}]" }
+  work = "\{\"number\":{number},\"links\":[{saved_text(links)}]{chalked}}"
   tab = open_blank_tab()
   tab.store(:local, "progress", "\{\"works\":\{\"{dragon.name}\":{work}}}")
   tab.store(:local, "dragon", "\"{dragon.name}\"")

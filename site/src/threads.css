@@ -7,3 +7,6 @@
 .steps.too-far { color: var(--broken) }
 .steps polyline { fill: none; stroke: currentcolor; stroke-width: 0.04 }
 .steps text { fill: currentcolor; font-size: 0.34px; paint-order: stroke; stroke: var(--linen); stroke-width: 0.12 }
+
+.chalk-stroke line { stroke: var(--chalk); stroke-width: 0.1; stroke-linecap: round; stroke-dasharray: 0 0.2 }
+.chalk-stroke path { fill: var(--chalk); stroke: white; stroke-width: 0.03; stroke-linejoin: round }

@@ -1,4 +1,4 @@
-// The hidden stitches, and the one that's on the needle.
+// The hidden stitches, and the one that the needle or the chalk is drawing.
 import ./aim
 import ./cloth { Gold, Needle }
 import ./game
@@ -36,9 +36,20 @@ pub view ThreadOnNeedle() {
   tip = target.map(hole => game.back.place(hole)) else pointed
 
   <g class="trailing">
-    <Gold from={game.back.place(start)} to={tip} thickness={thickness}/>
-    <Needle tip={tip}/>
+    if needle.tool == :chalk {
+      <ChalkStroke from={game.back.place(start)} tip={tip}/>
+    } else {
+      <Gold from={game.back.place(start)} to={tip} thickness={thickness}/>
+      <Needle tip={tip}/>
+    }
     if target is some(end) { <StepCount stitch={Stitch { start, end }}/> }
+  </g>
+}
+
+view ChalkStroke(from: Point, tip: Point) {
+  <g class="chalk-stroke">
+    <line x1={from.x} y1={from.y} x2={tip.x} y2={tip.y}/>
+    <path transform="translate({tip.x} {tip.y}) rotate(-55)" d="M0 0l0.2 -0.13h0.8v0.26h-0.8z"/>
   </g>
 }
 
