@@ -35,7 +35,7 @@ pub live sewing = @board.sewing
 pub live is_solved = @sewing.is_solved()
 pub live back = Face { size: @dragon.size, side: :back }
 
-pub fn next_hint() -> Hint? { hint_for(@sewing, @answer.thread) }
+pub fn next_hint() -> Hint? { hint_for(@board, @answer.thread) }
 
 pub fn was_ever_solved(which: Dragon) -> Bool { @saved.value.work_on(which).was_ever_solved }
 

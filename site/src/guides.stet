@@ -45,6 +45,7 @@ pub view HintMark() {
 
   match hint {
     :mistake(link) => <g class="mistake"><Line stitch={game.sewing.puzzle.hidden(link)}/></g>
+    :wrong_cross(link) => <g class="wrong-cross"><Arrow link={link}/></g>
     :forced(deduction, _) => {
       middle = subject_of(deduction)
       <circle class="hinted" cx={middle.x} cy={middle.y} r="0.72"/>
@@ -71,6 +72,17 @@ view Trail(stitches: [Int]) {
       <g class="behind"><Line stitch={puzzle.hidden(Link { from: stitch, to })}/></g>
     }
   }
+}
+
+// A stitch that isn't sewn. Its head stops at the ring, to stay clear of any number in that.
+view Arrow(link: Link) {
+  hidden = game.sewing.puzzle.hidden(link)
+  (from, to) = (game.back.place(hidden.start), game.back.place(hidden.end))
+
+  <g class="arrow">
+    <Line stitch={hidden}/>
+    <path transform={to.facing(from)} d="M0.34 0l0.5 -0.26v0.52z"/>
+  </g>
 }
 
 view Line(stitch: Stitch) {

@@ -1,30 +1,50 @@
 // Picks the most useful thing to tell a player who's stuck.
+import ./board { Board }
 import ./deduction { Deduction, Obstacle, deductions, is_in_reach, links_in_reach, obstacle }
 import ./sewing { Sewing }
 import ./soundness { finishes }
 import ./thread { Link, Thread }
 
 // `obstacles` has what rules out the other links that a player might have tried, each kind once.
-pub type Hint = mistake(Link) | forced(deduction: Deduction, obstacles: List<Obstacle>)
+pub type Hint =
+  | mistake(Link)
+  | wrong_cross(Link)
+  | forced(deduction: Deduction, obstacles: List<Obstacle>)
 
-// Nothing can be deduced from a wrong stitch, so a mistake comes first. After that comes the
-// deduction that takes the least thought.
-pub fn hint_for(sewing: Sewing, answer: Thread) -> Hint? {
-  require answer.next.size == sewing.thread.next.size
+// Nothing can be deduced from a wrong stitch, so a mistake comes first. Next is a cross that would
+// stop the needle on its way to the answer. Chalk has no other say in a hint.
+pub fn hint_for(board: Board, answer: Thread) -> Hint? {
+  require answer.next.size == board.sewing.thread.next.size
+  spec sewing = board.sewing
 
   // A mistake is pointed out whenever there is one, and a right stitch is never called wrong.
   claim (result is some(:mistake(_))) == not sewing.thread.is_part_of(answer)
   claim if result is some(:mistake(link)) { sewing.thread.has(link) and not answer.has(link) }
 
+  // So is a cross on the answer, once there's no mistake, and a right cross is never called wrong.
+  claim (result is some(:wrong_cross(_)))
+    == (sewing.thread.is_part_of(answer) and any link in board.crosses { answer.has(link) })
+  claim if result is some(:wrong_cross(link)) { board.crosses.has(link) and answer.has(link) }
+  claim result is some(:mistake(_) | :wrong_cross(_)) or result == easiest_step(sewing)
+
+  if board.sewing.thread.links().first_where(link => not answer.has(link)) is some(link) {
+    return Hint.mistake(link)
+  }
+
+  if board.crosses.first_where(link => answer.has(link)) is some(link) {
+    return Hint.wrong_cross(link)
+  }
+
+  easiest_step(board.sewing)
+}
+
+// The deduction that takes the least thought.
+fn easiest_step(sewing: Sewing) -> Hint? {
   // A stitch that's suggested starts from a loose end, and is in every answer that's still open.
   claim if result is some(:forced(deduction, _)) {
     is_in_reach(sewing, deduction.link) and every solved: Sewing {
       if finishes(solved, sewing) { solved.thread.has(deduction.link) }
     }
-  }
-
-  if sewing.thread.links().first_where(link => not answer.has(link)) is some(link) {
-    return Hint.mistake(link)
   }
 
   easiest = try deductions(sewing).min_by(it => ruled_out(sewing, it).sum(kind => kind.effort))

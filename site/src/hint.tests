@@ -42,18 +42,22 @@ fn harms_of_rivals(sewing: Sewing, deduction: Deduction) -> List<Obstacle> {
 }
 
 // Takes hints until there are none, and checks each against the answer.
-fn follow_hints(take sewing: Sewing, answer: Thread) -> Sewing {
+fn follow_hints(take board: Board, answer: Thread) -> Sewing {
   loop {
-    next_hint = hint_for(sewing, answer) else return sewing
+    next_hint = hint_for(board, answer) else return board.sewing
     match next_hint {
       :mistake(link) => {
         expect not answer.has(link)
-        sewing.unpick(link.from)
+        board.unpick(link.from)
+      }
+      :wrong_cross(link) => {
+        expect answer.has(link) and board.crosses.has(link)
+        board.chalk(link)
       }
       :forced(deduction, obstacles) => {
-        expect obstacles == harms_of_rivals(sewing, deduction)
-        expect answer.has(deduction.link) and not sewing.thread.has(deduction.link)
-        sewing.sew(deduction.link)
+        expect obstacles == harms_of_rivals(board.sewing, deduction)
+        expect answer.has(deduction.link) and not board.sewing.thread.has(deduction.link)
+        board.sew(deduction.link)
       }
     }
   }
@@ -62,15 +66,16 @@ fn follow_hints(take sewing: Sewing, answer: Thread) -> Sewing {
 test "hints alone solve every dragon" {
   set_time_limit(120s)
   answer = weave(each(Dragon.all), 1)
-  expect follow_hints(Sewing(answer.puzzle), answer.thread).is_solved()
+  expect follow_hints(Board(Sewing(answer.puzzle)), answer.thread).is_solved()
 }
 
 fn is_led_to_answer(dragon: Dragon, seed: u32) -> Bool {
   answer = weave(dragon, seed)
   var rng = random.new(seed)
-  tried =
-    rng.sample(answer.thread.links(), 6) + rng.sample(links_in_reach(Sewing(answer.puzzle)), 6)
-  follow_hints(Sewing.restored(answer.puzzle, tried), answer.thread).is_solved()
+  in_reach = links_in_reach(Sewing(answer.puzzle))
+  tried = rng.sample(answer.thread.links(), 6) + rng.sample(in_reach, 6)
+  crosses = rng.sample(in_reach, rng.below(in_reach.size + 1))
+  follow_hints(Board.restored(answer.puzzle, tried, crosses), answer.thread).is_solved()
 }
 
 test "they lead to the answer from any mix of right and wrong stitches" (seed: u32) {
@@ -81,4 +86,11 @@ test "they lead to the answer from any mix of right and wrong stitches" (seed: u
 test "they do on the larger dragons' later puzzles too" {
   set_time_limit(120s)
   expect is_led_to_answer(each(Dragon.all), each(u32(2), 3, 4, 5))
+}
+
+test "they do when every stitch is crossed out" {
+  set_time_limit(120s)
+  answer = weave(each(Dragon.all), 1)
+  board = Board.restored(answer.puzzle, [], links_in_reach(Sewing(answer.puzzle)))
+  expect follow_hints(board, answer.thread).is_solved()
 }

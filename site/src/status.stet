@@ -20,6 +20,8 @@ view Offer() {
     </button>
   } else if needle.notice is some(:hint(:mistake(link))) {
     <button class="small" on.click={game.unpick(link.from)}>"Unpick it"</button>
+  } else if needle.notice is some(:hint(:wrong_cross(link))) {
+    <button class="small" on.click={needle.try_link(:chalk, link)}>"Rub it out"</button>
   } else if needle.tool == :needle
       and needle.held is some(held)
       and game.sewing.thread.next[held] is not none {

@@ -1,5 +1,5 @@
 import test_tabs { css, open_tab }
-import ./playing { label_of, open_back, sew, sewn_count, status }
+import ./playing { chalk, crossed_from, has_lines, label_of, open_back, sew, sewn_count, status }
 
 with test_tabs
 
@@ -51,4 +51,24 @@ test "a refusal is shown as a warning, and a hint isn't" {
   expect tab.count(css(".note.warns")) == 1
   tab.click("Hint")
   expect tab.count(css(".note.warns")) == 0
+}
+
+test "a wrong stitch comes before a wrong cross, and a hint's buttons work with either tool" {
+  tab = open_back()
+  chalk(tab, ["F1 E3", "D9 B7"])
+  sew(tab, ["B7 C4"])
+  if each(false, true) { tab.press("c") }
+  tab.click("Hint")
+  expect status(tab) == "The stitch from B7 to C4 isn't where the thread went."
+  tab.click("Unpick it")
+  tab.click("Hint")
+  expect status(tab) == "The cross from D9 to B7 is wrong. That's where the thread went."
+  expect has_lines(tab, ".wrong-cross", ["5,8 7,6"])
+  tab.click("Rub it out")
+  expect crossed_from(tab, "D9").is_empty() and sewn_count(tab) == 0
+  tab.click("Hint")
+  tab.click("Chalk")
+  expect status(tab).starts_with("The square G1–H2 needs")
+  tab.click("Sew it for me")
+  expect label_of(tab, "I2").contains("sewn to F1") and crossed_from(tab, "F1") == ["E3"]
 }

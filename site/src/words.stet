@@ -50,6 +50,7 @@ pub fn notice(puzzle: Puzzle, what: Notice) -> Text {
     :refused(link, refusal) => why_refused(puzzle, link, refusal)
     :hint(:mistake(link)) =>
       "The stitch from {link_name(puzzle, link)} isn't where the thread went."
+    :hint(:wrong_cross(link)) => "The cross from {link_name(puzzle, link)} is wrong. That's where the thread went."
     :hint(:forced(deduction, obstacles)) =>
       what_is_forced(puzzle, deduction) + why_no_other(obstacles)
     :overtaken =>
