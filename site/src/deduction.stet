@@ -16,13 +16,11 @@ pub type Reason =
 
 pub data Deduction { link: Link, reason: Reason }
 
-// Why a loose end can't go to a free start that's within its reach. `effort` is how hard
-// that is to see.
-pub table Obstacle | effort: Int {
-  wrong_length     | 1
-  full_square      | 3
-  early_loop       | 5
-}
+// Why a loose end can't go to a free start that's within its reach.
+pub type Obstacle =
+  | wrong_length(steps: Int, given: Int)
+  | full_square(Square)
+  | early_loop(stitches: List<Int>)
 
 // The links that are forced by what's been sewn. One that's forced twice over is listed twice.
 pub fn deductions(sewing: Sewing) -> List<Deduction> {
@@ -116,15 +114,16 @@ pub spec fn is_in_reach(sewing: Sewing, link: Link) -> Bool {
     and not sewing.thread.is_reached(link.to)
 }
 
+// The first reason that's true, if any is.
 pub fn obstacle(sewing: Sewing, link: Link) -> Obstacle? {
-  length = sewing.puzzle.hidden(link).length()
-  if sewing.puzzle.given_length(link.from) is some(steps) and steps != length {
-    return :wrong_length
+  steps = sewing.puzzle.hidden(link).length()
+  if sewing.puzzle.given_length(link.from) is some(given) and given != steps {
+    return :wrong_length(steps, given)
   }
 
-  if sewing.puzzle.clues.any(clue => would_overfill(sewing, link, clue)) { return :full_square }
-  if sewing.thread.early_loop(link) is not none { return :early_loop }
-  none
+  overfilled = sewing.puzzle.clues.first_where(clue => would_overfill(sewing, link, clue))
+  if overfilled is some(:crossings(square, _)) { return :full_square(square) }
+  :early_loop(try sewing.thread.early_loop(link))
 }
 
 fn would_overfill(sewing: Sewing, link: Link, clue: Clue) -> Bool {

@@ -13,7 +13,7 @@ test "nothing is forced while every end has a choice" {
 
 test "a length clue can leave an end only one way out" {
   sewing = Sewing(box(3, clues: [:length(0, 3)]))
-  expect obstacle(sewing, Link { from: 0, to: 2 }) == :wrong_length
+  expect obstacle(sewing, Link { from: 0, to: 2 }) == :wrong_length(1, 3)
   expect forced(sewing, :only_way_out) == [(0, 3)]
 }
 
@@ -23,7 +23,7 @@ test "it can leave a start only one way in, too" {
 
 test "a square that has its threads lets no more across" {
   sewing = sewn(box(3, clues: [:crossings(left_square, 1)]), [(0, 3)])
-  expect obstacle(sewing, Link { from: 3, to: 2 }) == :full_square
+  expect obstacle(sewing, Link { from: 3, to: 2 }) == :full_square(left_square)
   expect obstacle(sewing, Link { from: 3, to: 1 }) is none
 }
 
@@ -35,7 +35,7 @@ test "a square can need every thread that could cross it" {
 
 test "a link that would close a loop early is ruled out" {
   sewing = sewn(box(3), [(0, 2)])
-  expect obstacle(sewing, Link { from: 2, to: 0 }) == :early_loop
+  expect obstacle(sewing, Link { from: 2, to: 0 }) == :early_loop([0, 2])
   expect forced(sewing, :only_way_out).has((2, 1))
 }
 

@@ -5,11 +5,20 @@ import ./sewing { Sewing }
 import ./soundness { finishes }
 import ./thread { Link, Thread }
 
-// `obstacles` has what rules out the other links that a player might have tried, each kind once.
+// A stitch that a hint rules out.
+pub data Rival { link: Link, obstacle: Obstacle }
+
 pub type Hint =
   | mistake(Link)
   | wrong_cross(Link)
-  | forced(deduction: Deduction, obstacles: List<Obstacle>)
+  | forced(deduction: Deduction, rivals: List<Rival>)
+
+// How hard an obstacle is to see.
+pub table effort(of: Obstacle) -> Int {
+  :wrong_length(_, _) => 1
+  :full_square(_)     => 3
+  :early_loop(_)      => 5
+}
 
 // Nothing can be deduced from a wrong stitch, so a mistake comes first. Next is a cross that would
 // stop the needle on its way to the answer. Chalk has no other say in a hint.
@@ -47,24 +56,24 @@ fn easiest_step(sewing: Sewing) -> Hint? {
     }
   }
 
-  easiest = try deductions(sewing).min_by(it => ruled_out(sewing, it).sum(kind => kind.effort))
+  easiest =
+    try deductions(sewing).min_by(it => rivals_of(sewing, it).sum(rival => effort(rival.obstacle)))
   prove every solved: Sewing {
     if finishes(solved, sewing) { solved.thread.has(easiest.link) }
   } by {
     soundness.deductions_are_right(sewing, solved)
   }
 
-  found = ruled_out(sewing, easiest)
-  Hint.forced(easiest, Obstacle.all.filter(kind => found.has(kind)))
+  Hint.forced(easiest, rivals_of(sewing, easiest))
 }
 
-// What's in the way of each link that would otherwise compete with the deduced one.
-fn ruled_out(sewing: Sewing, deduction: Deduction) -> List<Obstacle> {
-  rivals = links_in_reach(sewing).filter(link => match deduction.reason {
+// The links that would compete with the deduced one, if nothing were in their way.
+fn rivals_of(sewing: Sewing, deduction: Deduction) -> List<Rival> {
+  competing = links_in_reach(sewing).filter(link => match deduction.reason {
     :only_way_out => link.from == deduction.link.from
     :only_way_in => link.to == deduction.link.to
     :square_needs_it(square) => sewing.puzzle.hidden(link).crosses(square)
   })
 
-  rivals.filter_map(link => obstacle(sewing, link))
+  competing.filter_map(link => Rival { link, obstacle: try obstacle(sewing, link) })
 }

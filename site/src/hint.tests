@@ -5,26 +5,30 @@ import ./weaver { weave }
 // What goes wrong if a player does try this link.
 fn harm_of_trying(take sewing: Sewing, link: Link) -> Obstacle? {
   (puzzle, hidden) = (copy sewing.puzzle, sewing.puzzle.hidden(link))
-  if puzzle.clues.any(
-    clue => clue is :length(from, steps) and from == link.from and steps != hidden.length()
-  ) {
-    return :wrong_length
+  for clue in puzzle.clues {
+    if clue is :length(from, steps) and from == link.from and steps != hidden.length() {
+      return :wrong_length(hidden.length(), steps)
+    }
   }
 
   crossing = sewing.thread.links().map(it => puzzle.hidden(it)) + [hidden]
-  if puzzle.clues.any(
-    clue => clue is :crossings(square, count) and crossing.count(it => it.crosses(square)) > count
-  ) {
-    return :full_square
+  for clue in puzzle.clues {
+    if clue is :crossings(square, count) and crossing.count(it => it.crosses(square)) > count {
+      return :full_square(square)
+    }
   }
 
-  sewing.sew(link) catch _ { return :early_loop }
+  sewing.sew(link) catch refusal {
+    :early_loop(stitches) = refusal else panic("the link isn't free and in reach")
+    return :early_loop(stitches)
+  }
+
   none
 }
 
 // A hint says what "any other" stitch would do, so this tries them all.
-fn harms_of_rivals(sewing: Sewing, deduction: Deduction) -> List<Obstacle> {
-  var harms = List<Obstacle>()
+fn rivals_by_trying(sewing: Sewing, deduction: Deduction) -> List<Rival> {
+  var rivals = List<Rival>()
   for rival in links_in_reach(sewing) {
     harm = harm_of_trying(sewing, rival)
     is_rival = match deduction.reason {
@@ -34,11 +38,12 @@ fn harms_of_rivals(sewing: Sewing, deduction: Deduction) -> List<Obstacle> {
     }
 
     if is_rival {
-      harms.push(harm else panic("the hint says that a good stitch is ruled out"))
+      found = harm else panic("the hint says that a good stitch is ruled out")
+      rivals.push(Rival { link: rival, obstacle: found })
     }
   }
 
-  Obstacle.all.filter(kind => harms.has(kind))
+  rivals
 }
 
 // Takes hints until there are none, and checks each against the answer.
@@ -54,8 +59,9 @@ fn follow_hints(take board: Board, answer: Thread) -> Sewing {
         expect answer.has(link) and board.crosses.has(link)
         board.chalk(link)
       }
-      :forced(deduction, obstacles) => {
-        expect obstacles == harms_of_rivals(board.sewing, deduction)
+      :forced(deduction, rivals) => {
+        expect rivals == rivals_by_trying(board.sewing, deduction)
+        expect not rivals.any(rival => answer.has(rival.link))
         expect answer.has(deduction.link) and not board.sewing.thread.has(deduction.link)
         board.sew(deduction.link)
       }

@@ -1,6 +1,7 @@
 // What the page says about the cloth.
 import ./deduction { Deduction, Obstacle }
 import ./grid { Hole, Square }
+import ./hint { Rival, effort }
 import ./needle { Notice, Tool }
 import ./puzzle { Clue, Puzzle }
 import ./sewing { Refusal, Sewing }
@@ -50,9 +51,9 @@ pub fn notice(puzzle: Puzzle, what: Notice) -> Text {
     :refused(link, refusal) => why_refused(puzzle, link, refusal)
     :hint(:mistake(link)) =>
       "The stitch from {link_name(puzzle, link)} isn't where the thread went."
-    :hint(:wrong_cross(link)) => "The cross from {link_name(puzzle, link)} is wrong. That's where the thread went."
-    :hint(:forced(deduction, obstacles)) =>
-      what_is_forced(puzzle, deduction) + why_no_other(obstacles)
+    :hint(:wrong_cross(link)) =>
+      "The cross from {link_name(puzzle, link)} is wrong. That's where the thread went."
+    :hint(:forced(deduction, rivals)) => what_is_forced(puzzle, deduction) + why_no_other(rivals)
     :overtaken =>
       "Another tab has changed this puzzle, so that wasn't done. Here it is as it stands now."
   }
@@ -68,15 +69,20 @@ fn what_is_forced(puzzle: Puzzle, deduction: Deduction) -> Text {
   }
 }
 
-fn why_no_other(obstacles: [Obstacle]) -> Text {
-  if obstacles.is_empty() { return " Nothing else is free and in reach." }
-  " Any other would {obstacles.map(it => harm_of(it)).join(" or ")}."
+fn why_no_other(rivals: [Rival]) -> Text {
+  if rivals.is_empty() { return " Nothing else is free and in reach." }
+  var harms = List<Text>()
+  for rival in rivals.sorted_by(it => effort(it.obstacle)) {
+    if not harms.has(harm_of(rival.obstacle)) { harms.push(harm_of(rival.obstacle)) }
+  }
+
+  " Any other would {harms.join(" or ")}."
 }
 
 table harm_of(obstacle: Obstacle) -> Text {
-  :wrong_length => "be the wrong length"
-  :full_square  => "overfill a square"
-  :early_loop   => "close a loop early"
+  :wrong_length(_, _) => "be the wrong length"
+  :full_square(_)     => "overfill a square"
+  :early_loop(_)      => "close a loop early"
 }
 
 fn why_refused(puzzle: Puzzle, link: Link, refusal: Refusal) -> Text {
