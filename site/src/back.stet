@@ -2,7 +2,7 @@
 import ./cloth { Holes }
 import ./game
 import ./grid { Hole, column_name }
-import ./guides { EarlyLoop, HintMark, Reach, Strand }
+import ./guides { EarlyLoop, HintMark, Reach, RivalMark, Strand }
 import ./marks { HoleMark, SquareCount, SquareTint }
 import ./needle
 import ./pointer
@@ -30,6 +30,7 @@ pub view Back() {
     <HintMark/>
     <Shadows/>
     <HiddenStitches/>
+    <RivalMark/>
     for at, clue in game.sewing.puzzle.clues key at { <SquareCount clue={clue}/> }
     <EarlyLoop/>
     <ThreadOnNeedle/>

@@ -92,6 +92,12 @@ pub fn chalk(link: Link) {
   make_move(changed)
 }
 
+pub fn cross_out_all(links: [Link]) {
+  var changed = copy @board
+  changed.cross_out_all(links)
+  make_move(changed)
+}
+
 pub fn start_over() { make_move(Board(Sewing(@answer.puzzle))) }
 
 pub fn undo() {

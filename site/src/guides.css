@@ -14,6 +14,8 @@ polyline { fill: none; stroke-linecap: round }
 .hinted { fill: var(--guide); fill-opacity: 0.16; stroke: var(--guide); stroke-width: 0.08; animation: throb 0.45s 4 alternate }
 .mistake { opacity: 0.6; stroke: var(--broken); stroke-width: 0.42 }
 
+.overfilled { fill: var(--broken); fill-opacity: 0.25; stroke: var(--broken); stroke-width: 0.08 }
+.rival { color: var(--broken) }
 .wrong-cross { color: var(--chalk) }
 .arrow polyline { stroke: currentcolor; stroke-width: 0.13 }
 .arrow path { fill: currentcolor; stroke: var(--linen); stroke-width: 0.04; stroke-linejoin: round }

@@ -32,6 +32,11 @@ pub view Strand() {
 pub view EarlyLoop() {
   some(:refused(link, :early_loop(stitches))) = needle.notice else return
 
+  <Loop link={link} stitches={stitches}/>
+}
+
+// The whole loop that a link would close.
+view Loop(link: Link, stitches: [Int]) {
   <g class="loop">
     <rect class="veil" x="-2" y="-2" width={game.back.size + 3} height={game.back.size + 3}/>
     <Trail stitches={stitches}/>
@@ -41,7 +46,7 @@ pub view EarlyLoop() {
 
 // Rings the place that a hint is about.
 pub view HintMark() {
-  some(:hint(hint)) = needle.notice else return
+  some(:hint(hint, _)) = needle.notice else return
 
   match hint {
     :mistake(link) => <g class="mistake"><Line stitch={game.sewing.puzzle.hidden(link)}/></g>
@@ -51,6 +56,18 @@ pub view HintMark() {
       <circle class="hinted" cx={middle.x} cy={middle.y} r="0.72"/>
     }
   }
+}
+
+// The stitch that Show why has got to, and what's in its way.
+pub view RivalMark() {
+  rival = needle.shown_rival else return
+
+  if rival.obstacle is :early_loop(stitches) { <Loop link={rival.link} stitches={stitches}/> }
+  if rival.obstacle is :full_square(square) {
+    middle = game.back.middle_of(square)
+    <rect class="overfilled" x={middle.x - 0.5} y={middle.y - 0.5} width="1" height="1"/>
+  }
+  <g class="rival"><Arrow link={rival.link}/></g>
 }
 
 fn subject_of(deduction: Deduction) -> Point {

@@ -64,7 +64,13 @@ fn easiest_step(sewing: Sewing) -> Hint? {
     soundness.deductions_are_right(sewing, solved)
   }
 
-  Hint.forced(easiest, rivals_of(sewing, easiest))
+  // Show why takes them in the order of their names.
+  rivals = rivals_of(sewing, easiest).sorted_by(rival => {
+    hidden = sewing.puzzle.hidden(rival.link)
+    (hidden.start.column, hidden.start.row, hidden.end.column, hidden.end.row)
+  })
+
+  Hint.forced(easiest, rivals)
 }
 
 // The links that would compete with the deduced one, if nothing were in their way.

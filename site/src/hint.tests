@@ -60,7 +60,8 @@ fn follow_hints(take board: Board, answer: Thread) -> Sewing {
         board.chalk(link)
       }
       :forced(deduction, rivals) => {
-        expect rivals == rivals_by_trying(board.sewing, deduction)
+        expect rivals.sorted_by(it => (it.link.from, it.link.to))
+          == rivals_by_trying(board.sewing, deduction)
         expect not rivals.any(rival => answer.has(rival.link))
         expect answer.has(deduction.link) and not board.sewing.thread.has(deduction.link)
         board.sew(deduction.link)

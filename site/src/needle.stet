@@ -2,7 +2,7 @@
 // it tried.
 import ./game
 import ./grid { Hole }
-import ./hint { Hint }
+import ./hint { Hint, Rival }
 import ./sewing { Refusal }
 import ./thread { Link }
 
@@ -12,7 +12,8 @@ pub type Notice =
   | no_bead(Hole)
   | no_ring(Hole)
   | refused(link: Link, refusal: Refusal)
-  | hint(Hint)
+  // `why` is the place among its rivals that Show why has got to.
+  | hint(hint: Hint, why: Int?)
   | overtaken
 
 pub var tool = Tool.needle
@@ -27,7 +28,12 @@ tested claim if @held is some(stitch) {
 }
 
 // A hint that's showing is still true of the cloth.
-tested claim if @notice is some(:hint(shown)) { game.next_hint() == shown }
+tested claim if @notice is some(:hint(shown, _)) { game.next_hint() == shown }
+
+pub live shown_rival: Rival? = match @notice {
+  some(:hint(:forced(_, rivals), some(at))) => rivals[at]
+  else => none
+}
 
 pub fn put_down() {
   @held = none
@@ -37,7 +43,7 @@ pub fn put_down() {
 // A hint stays, since its buttons work with either tool.
 pub fn switch_tool() {
   @tool = if @tool == :needle { Tool.chalk } else { Tool.needle }
-  if @notice is not some(:hint(_)) { @notice = none }
+  if @notice is not some(:hint(_, _)) { @notice = none }
 }
 
 pub fn pick_up(hole: Hole) {
@@ -77,7 +83,23 @@ pub fn try_unpick(from: Int) {
 pub fn ask_for_hint() {
   found = game.next_hint() else return
   game.show(:back)
-  @notice = Notice.hint(found)
+  @notice = Notice.hint(found, none)
+}
+
+// Goes on to the hint's next rival, and round to the first after the last.
+pub fn show_why() {
+  some(:hint(shown, why)) = @notice else return
+  :forced(_, rivals) = shown else return
+  @notice = Notice.hint(shown, why.map(at => (at + 1) % rivals.size) else 0)
+}
+
+pub fn chalk_rivals() {
+  shown = copy @notice
+  some(:hint(:forced(_, rivals), _)) = shown else return
+  game.cross_out_all(rivals.map(rival => rival.link))
+
+  // The move put the hint away. It's still true, unless another tab got there first.
+  if @notice is none { @notice = shown }
 }
 
 // The last move wasn't made, since another tab had got there first.

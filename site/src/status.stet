@@ -1,12 +1,13 @@
 // The line that tells the player what just happened, or what to do next.
 import ./finale
 import ./game
+import ./hint { Hint }
 import ./needle
 import ./replay { Scrubber }
 import ./words
 
 pub view Status() {
-  <div class="note" class.warns={needle.notice is some(notice) and notice is not :hint(_)}>
+  <div class="note" class.warns={needle.notice is some(notice) and notice is not :hint(_, _)}>
     <p role="status">{message()}</p>
     <Offer/>
   </div>
@@ -14,14 +15,8 @@ pub view Status() {
 
 // A button for whatever the message suggests.
 view Offer() {
-  if needle.notice is some(:hint(:forced(deduction, _))) {
-    <button class="small" on.click={needle.try_link(:needle, deduction.link)}>
-      "Sew it for me"
-    </button>
-  } else if needle.notice is some(:hint(:mistake(link))) {
-    <button class="small" on.click={game.unpick(link.from)}>"Unpick it"</button>
-  } else if needle.notice is some(:hint(:wrong_cross(link))) {
-    <button class="small" on.click={needle.try_link(:chalk, link)}>"Rub it out"</button>
+  if needle.notice is some(:hint(shown, _)) {
+    <div class="offers"><HintButtons shown={shown}/></div>
   } else if needle.tool == :needle
       and needle.held is some(held)
       and game.sewing.thread.next[held] is not none {
@@ -29,6 +24,34 @@ view Offer() {
   } else if game.is_solved {
     <Scrubber/>
   }
+}
+
+view HintButtons(shown: Hint) {
+  match shown {
+    :mistake(link) => <button class="small" on.click={game.unpick(link.from)}>"Unpick it"</button>
+    :wrong_cross(link) => <button class="small" on.click={needle.try_link(:chalk, link)}>
+      "Rub it out"
+    </button>
+    :forced(deduction, rivals) => {
+      <button class="small" on.click={needle.try_link(:needle, deduction.link)}>
+        "Sew it for me"
+      </button>
+      if not rivals.is_empty() {
+        <button id="show-why" class="small" on.click={needle.show_why()}>"Show why"</button>
+      }
+
+      // This is last, so that no other button moves under a second click when it goes.
+      if rivals.any(rival => not game.board.crosses.has(rival.link)) {
+        <button class="small" on.click={chalk_rivals()}>"Chalk them"</button>
+      }
+    }
+  }
+}
+
+// The button goes, so it hands the focus on.
+fn chalk_rivals() {
+  needle.chalk_rivals()
+  if needle.notice is some(:hint(_, _)) { Window.focus("show-why") }
 }
 
 fn message() -> Text {

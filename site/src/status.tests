@@ -1,5 +1,7 @@
-import test_tabs { css, open_tab }
-import ./playing { chalk, crossed_from, has_lines, label_of, open_back, sew, sewn_count, status }
+import test_tabs { BrowserTab, css, open_tab }
+import ./playing {
+  chalk, crossed_from, has_lines, label_of, open_back, open_saved, sew, sewn_count, status,
+}
 
 with test_tabs
 
@@ -71,4 +73,85 @@ test "a wrong stitch comes before a wrong cross, and a hint's buttons work with 
   expect status(tab).starts_with("The square G1–H2 needs")
   tab.click("Sew it for me")
   expect label_of(tab, "I2").contains("sewn to F1") and crossed_from(tab, "F1") == ["E3"]
+}
+
+// Presses Show why, and gives what's said after the hint's first sentence.
+fn next_reason(tab: BrowserTab) -> Text {
+  tab.click("Show why")
+  said = status(tab)
+  said.cut_text(". ").1 else panic("no reason is given")
+}
+
+test "Show why draws a rival with its direction, and changes nothing" {
+  tab = open_back()
+  tab.click("Hint")
+  expect tab.count(css(".rival")) == 0
+  for _ in 0..2 {
+    expect next_reason(tab) == "F1 to I2 is 4 steps, where the bead says 2. (1 of 1)"
+    expect has_lines(tab, ".rival", ["3,0 0,1"]) and tab.count(css(".hinted")) == 1
+    expect tab.attribute(css(".rival path"), "transform") == "translate(0 1) rotate(-18.43)"
+  }
+
+  expect tab.is_disabled("Undo") and tab.stored(:local, "progress") is none
+  tab.click("Hint")
+  expect tab.count(css(".rival")) == 0
+}
+
+test "Show why goes round the rivals, and Chalk them crosses them all out as one move" {
+  tab = open_back()
+  sew(tab, ["I2 F1"])
+  chalk(tab, ["F1 E3"])
+  if each(false, true) { tab.press("c") }
+  tab.click("Hint")
+  for _ in 0..2 {
+    expect next_reason(tab) == "F1 to C2 is 4 steps, where the bead says 2. (1 of 3)"
+    expect next_reason(tab) == "F1 to E3 is 3 steps, where the bead says 2. (2 of 3)"
+    expect next_reason(tab) == "F1 to I2 is 4 steps, where the bead says 2. (3 of 3)"
+  }
+
+  tab.click("Chalk them")
+  expect crossed_from(tab, "F1") == ["C2", "E3", "I2"] and sewn_count(tab) == 1
+  expect status(tab).starts_with("The bead at F1 has only") and tab.count(css(".hinted")) == 1
+  expect not tab.is_visible("Chalk them") and tab.is_focused("Show why")
+  tab.click("Undo")
+  expect crossed_from(tab, "F1") == ["E3"] and sewn_count(tab) == 1
+}
+
+test "a rival's loop is drawn whole, and a hint with no rivals only offers to sew" {
+  tab = open_back()
+  for _ in 0..7 {
+    tab.click("Hint")
+    tab.click("Sew it for me")
+  }
+
+  tab.click("Hint")
+  expect status(tab).starts_with("Only one bead can get to the ring at D9.")
+  expect next_reason(tab) == "B7 to D9 would close a loop early, with 1 visible stitch. (1 of 1)"
+  expect has_lines(tab, ".rival", ["7,6 5,8"]) and has_lines(tab, ".loop .in-front", ["5,8 7,6"])
+  tab.click("Sew it for me")
+  expect label_of(tab, "G9").contains("sewn to D9") and tab.count(css(".loop, .rival")) == 0
+  tab.click("Hint")
+  expect status(tab).starts_with("The square F8–G9")
+  expect tab.texts(css(".note button")) == ["Sew it for me"]
+}
+
+test "a rival's overfilled square is named and marked" {
+  tab = open_saved(:firedrake, [])
+  sew(tab, ["L2 O1", "O12 M9", "D14 A14", "A14 C13"])
+  tab.click("Hint")
+  expect status(tab).starts_with("The square F13–G14")
+  expect next_reason(tab) == "E12 to G15 is 5 steps, where the bead says 1. (1 of 3)"
+  expect next_reason(tab) == "E12 to H14 is 5 steps, where the bead says 1. (2 of 3)"
+  expect tab.count(css(".overfilled")) == 0
+  expect next_reason(tab) == "H14 to E12 would overfill the square G13–H14. (3 of 3)"
+  expect tab.count(css(`.overfilled[x="7"][y="12"]`)) == 1
+}
+
+test "Chalk them isn't saved over another tab's work, and doesn't bring back a stale hint" {
+  tab = open_back()
+  tab.click("Hint")
+  tab.store(:local, "progress", `{"works":{"hatchling":{"number":2}}}`, is_heard: false)
+  tab.click("Chalk them")
+  expect status(tab).starts_with("Another tab has changed this puzzle")
+  expect tab.count(css(".back .chalk-mark, .hinted")) == 0 and tab.is_disabled("Undo")
 }

@@ -49,11 +49,13 @@ pub fn notice(puzzle: Puzzle, what: Notice) -> Text {
     :no_bead(hole) => "No stitch ends at {hole.name()}. Start from a gold bead."
     :no_ring(hole) => "No stitch starts at {hole.name()}. Take the thread to a ring."
     :refused(link, refusal) => why_refused(puzzle, link, refusal)
-    :hint(:mistake(link)) =>
+    :hint(:mistake(link), _) =>
       "The stitch from {link_name(puzzle, link)} isn't where the thread went."
-    :hint(:wrong_cross(link)) =>
+    :hint(:wrong_cross(link), _) =>
       "The cross from {link_name(puzzle, link)} is wrong. That's where the thread went."
-    :hint(:forced(deduction, rivals)) => what_is_forced(puzzle, deduction) + why_no_other(rivals)
+    :hint(:forced(deduction, rivals), some(at)) => "{what_is_forced(puzzle, deduction)} {why_not(puzzle, rivals[at])} ({at + 1} of {rivals.size})"
+    :hint(:forced(deduction, rivals), none) =>
+      what_is_forced(puzzle, deduction) + why_no_other(rivals)
     :overtaken =>
       "Another tab has changed this puzzle, so that wasn't done. Here it is as it stands now."
   }
@@ -83,6 +85,16 @@ table harm_of(obstacle: Obstacle) -> Text {
   :wrong_length(_, _) => "be the wrong length"
   :full_square(_)     => "overfill a square"
   :early_loop(_)      => "close a loop early"
+}
+
+fn why_not(puzzle: Puzzle, rival: Rival) -> Text {
+  name = link_name(puzzle, rival.link)
+  match rival.obstacle {
+    :wrong_length(steps, given) =>
+      "{name} is {steps.with_noun("step", "steps")}, where the bead says {given}."
+    :full_square(square) => "{name} would overfill the square {square_name(square)}."
+    :early_loop(stitches) => "{name} would close a loop early, with {stitches.size.with_noun("visible stitch", "visible stitches")}."
+  }
 }
 
 fn why_refused(puzzle: Puzzle, link: Link, refusal: Refusal) -> Text {
