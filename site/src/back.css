@@ -16,6 +16,9 @@
 .rulers, .tool-needle { fill: #6f5d3e; font-weight: 400 }
 .tool-chalk { fill: var(--chalk) }
 
+/* A hint's circle may pass behind these. */
+.rulers, .in-hand { paint-order: stroke; stroke: var(--linen); stroke-width: 0.14; stroke-linejoin: round }
+
 .silhouette { fill: #8a6a2a; opacity: 0.09 }
 
 .shadow { fill: none; stroke: #a99369; stroke-width: 0.05; stroke-linecap: round; stroke-linejoin: round }

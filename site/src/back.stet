@@ -2,7 +2,7 @@
 import ./cloth { Holes }
 import ./game
 import ./grid { Hole, column_name }
-import ./guides { EarlyLoop, HintMark, Reach, RivalMark, Strand }
+import ./guides { EarlyLoop, HintMark, Mistake, Reach, Strand }
 import ./marks { HoleMark, SquareCount, SquareTint }
 import ./needle
 import ./pointer
@@ -20,17 +20,17 @@ pub view Back() {
     on.pointerleave={pointer.leave()}
     on.pointercancel={pointer.cancel()}
   >
-    <Rulers/>
-    <ToolInHand/>
     <polygon class="silhouette" points={game.back.points(game.dragon.outline())}/>
     for at, clue in game.sewing.puzzle.clues key at { <SquareTint clue={clue}/> }
     <Holes face={game.back}/>
     <Reach/>
     <Strand/>
-    <HintMark/>
+    <Mistake/>
     <Shadows/>
     <HiddenStitches/>
-    <RivalMark/>
+    <HintMark/>
+    <Rulers/>
+    <ToolInHand/>
     for at, clue in game.sewing.puzzle.clues key at { <SquareCount clue={clue}/> }
     <EarlyLoop/>
     <ThreadOnNeedle/>

@@ -2,6 +2,7 @@
 import ./deduction { Deduction }
 import ./game
 import ./grid { Stitch }
+import ./hint { Rival }
 import ./layout { Point }
 import ./needle
 import ./thread { Link }
@@ -32,37 +33,44 @@ pub view Strand() {
 pub view EarlyLoop() {
   some(:refused(link, :early_loop(stitches))) = needle.notice else return
 
-  <Loop link={link} stitches={stitches}/>
-}
-
-// The whole loop that a link would close.
-view Loop(link: Link, stitches: [Int]) {
   <g class="loop">
-    <rect class="veil" x="-2" y="-2" width={game.back.size + 3} height={game.back.size + 3}/>
+    <Veil/>
     <Trail stitches={stitches}/>
     <g class="closing"><Line stitch={game.sewing.puzzle.hidden(link)}/></g>
   </g>
 }
 
-// Rings the place that a hint is about.
-pub view HintMark() {
-  some(:hint(hint, _)) = needle.notice else return
+// Fades all that's drawn before it, so that a loop stands out.
+view Veil() {
+  <rect class="veil" x="-2" y="-2" width={game.back.size + 3} height={game.back.size + 3}/>
+}
 
-  match hint {
-    :mistake(link) => <g class="mistake"><Line stitch={game.sewing.puzzle.hidden(link)}/></g>
-    :wrong_cross(link) => <g class="wrong-cross"><Arrow link={link}/></g>
-    :forced(deduction, _) => {
-      middle = subject_of(deduction)
-      <circle class="hinted" cx={middle.x} cy={middle.y} r="0.72"/>
-    }
+// This is apart from the other hints' marks, since it goes under its thread.
+pub view Mistake() {
+  some(:hint(:mistake(link), _)) = needle.notice else return
+
+  <g class="mistake"><Line stitch={game.sewing.puzzle.hidden(link)}/></g>
+}
+
+// Rings the place that a hint is about, and draws the rival that Show why has got to.
+pub view HintMark() {
+  some(:hint(shown, _)) = needle.notice else return
+
+  if shown is :wrong_cross(link) { <g class="wrong-cross"><Arrow link={link}/></g> }
+  if shown is :forced(deduction, _) {
+    middle = subject_of(deduction)
+    if needle.shown_rival?.obstacle is some(:early_loop(_)) { <Veil/> }
+    <circle class="halo" cx={middle.x} cy={middle.y} r="0.85"/>
+    <circle class="hinted" cx={middle.x} cy={middle.y} r="0.85"/>
+    if needle.shown_rival is some(rival) { <RivalMark rival={rival}/> }
   }
 }
 
-// The stitch that Show why has got to, and what's in its way.
-pub view RivalMark() {
-  rival = needle.shown_rival else return
-
-  if rival.obstacle is :early_loop(stitches) { <Loop link={rival.link} stitches={stitches}/> }
+// A stitch that's ruled out, over whatever is in its way.
+view RivalMark(rival: Rival) {
+  if rival.obstacle is :early_loop(stitches) {
+    <g class="loop" class.single={stitches.size == 1}><Trail stitches={stitches}/></g>
+  }
   if rival.obstacle is :full_square(square) {
     middle = game.back.middle_of(square)
     <rect class="overfilled" x={middle.x - 0.5} y={middle.y - 0.5} width="1" height="1"/>

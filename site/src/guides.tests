@@ -124,3 +124,11 @@ test "the steps are counted as the needle moves" {
   point_to(tab, "I5")
   expect tab.texts(css(".too-far text")) == ["5 steps"]
 }
+
+test "a hint's circle is drawn over the threads, and over the veil of a rival's loop" {
+  tab = open_back()
+  sew(tab, ["I2 F1", "F1 F3", "A3 E3", "E3 E5", "E5 H4", "I5 I2", "C4 A3"])
+  tab.click("Hint")
+  tab.click("Show why")
+  expect tab.count(css(".sewn ~ .veil ~ .hinted")) == 1
+}
