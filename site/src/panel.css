@@ -17,8 +17,9 @@
 .tally progress { width: 100%; height: 4px }
 .tally small { color: var(--muted-foreground); font-size: 0.85rem; white-space: nowrap }
 
-.buttons { display: grid; grid-template-columns: repeat(2, minmax(0, 1fr)) auto; gap: 0.5rem }
-.buttons button { height: 2.6rem; padding: 0 0.4rem; line-height: 1.1; white-space: normal }
+.buttons { display: flex; gap: 0.5rem }
+.buttons button { flex: 1; min-width: 0; height: 2.6rem; padding: 0 0.4rem; line-height: 1.1; white-space: normal }
+.buttons .brief { flex: 0 0 24% }
 .buttons [aria-pressed="true"] { background: var(--chalk); color: white; box-shadow: inset 0 0 0 2px white }
 
 @container (max-width: 20rem) {

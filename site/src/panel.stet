@@ -15,9 +15,11 @@ pub view Panel() {
       if game.is_solved { <Onward/> }
       <Flip/>
       if not game.is_solved {
-        <button on.click={needle.ask_for_hint()}><Icon name={icons.lightbulb}/>"Hint"</button>
+        <button class="brief" on.click={needle.ask_for_hint()}>
+          <Icon name={icons.lightbulb}/>"Hint"
+        </button>
       }
-      <button aria-pressed={needle.tool == :chalk} on.click={needle.switch_tool()}>
+      <button class="brief" aria-pressed={needle.tool == :chalk} on.click={needle.switch_tool()}>
         <Icon name={icons.pencil}/>"Chalk"
       </button>
     </div>

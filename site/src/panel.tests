@@ -50,8 +50,14 @@ fn tour_panel(tab: BrowserTab, look: fn()) {
   tab.click("Hint")
   expect status(tab).ends_with("be the wrong length or overfill a square or close a loop early.")
   look()
+  while not status(tab).contains("loop early, with") { tab.click("Show why") }
+  look()
   sew(tab, ["B4"])
   expect tab.is_visible("Unpick it")
+  look()
+  tab.press("c")
+  tab.press("delete")
+  expect status(tab).contains("chalk can't")
   look()
   tab.click("Hatchling")
   for _ in 0..2 {
@@ -83,7 +89,7 @@ test "nothing spills out of the screen, the panel or a button, whatever the pane
   tab = open_late_game()
   tab.resize(width, height)
   tour_panel(tab, () => {
-    expect not tab.overflows_horizontally(css("html, .work, .buttons, .buttons button"))
+    expect not tab.overflows_horizontally(css("html, .work, .note, .buttons, .work button"))
     expect tab.bounding_box(css(".work")).width <= tab.bounding_box(css(".side")).width
   })
 }
@@ -102,10 +108,11 @@ test "a double click on Next doesn't clear the next dragon's stitches" {
   expect tab.texts(css(".tally")) == ["Sea Serpent no. 100 Reach 4 Sewn 26 of 27"]
 }
 
-// How far down from the top of the panel each button is that can clear stitches or Undo.
+// How far down from the top of the panel each button is that can clear stitches or Undo, or that
+// changes the tool.
 fn risky_places(tab: BrowserTab) -> List<Int> {
   top = tab.bounding_box(css(".work")).y
-  boxes = tab.bounding_boxes(css(".toolbar button, .shelf button"))
+  boxes = tab.bounding_boxes(css(".toolbar button, .shelf button, .buttons [aria-pressed]"))
   boxes.map(box => (box.y - top).round().to_int() else panic("a button has no place"))
 }
 
@@ -116,4 +123,24 @@ test "the toolbar and the shelf stay put, so they never come under a click meant
   tab.resize(width, height)
   places = risky_places(tab)
   tour_panel(tab, () => { expect risky_places(tab) == places })
+}
+
+// Where Sew it for me and Show why are, from the panel's corner.
+fn offer_places(tab: BrowserTab) -> List<(F64, F64)> {
+  panel = tab.bounding_box(css(".work"))
+  boxes = tab.bounding_boxes(css(".offers button"))
+  boxes[..2].map(box => ((box.x - panel.x).round(), (box.y - panel.y).round()))
+}
+
+test "a hint's buttons stay put as Show why goes round, and when Chalk them goes" {
+  set_time_limit(120s)
+  (width, height) = each(screens)
+  tab = open_late_game()
+  tab.resize(width, height)
+  tab.click("Hint")
+  places = offer_places(tab)
+  for button in ["Show why", "Show why", "Show why", "Chalk them"] {
+    tab.click(button)
+    expect offer_places(tab) == places
+  }
 }
