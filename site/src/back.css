@@ -17,7 +17,7 @@
 .tool-chalk { fill: var(--chalk) }
 
 /* A hint's circle may pass behind these. */
-.rulers, .in-hand { paint-order: stroke; stroke: var(--linen); stroke-width: 0.14; stroke-linejoin: round }
+.rulers { paint-order: stroke; stroke: var(--linen); stroke-width: 0.14; stroke-linejoin: round }
 
 .silhouette { fill: #8a6a2a; opacity: 0.09 }
 

@@ -20,6 +20,7 @@ pub view Back() {
     on.pointerleave={pointer.leave()}
     on.pointercancel={pointer.cancel()}
   >
+    <ToolInHand/>
     <polygon class="silhouette" points={game.back.points(game.dragon.outline())}/>
     for at, clue in game.sewing.puzzle.clues key at { <SquareTint clue={clue}/> }
     <Holes face={game.back}/>
@@ -30,7 +31,6 @@ pub view Back() {
     <HiddenStitches/>
     <HintMark/>
     <Rulers/>
-    <ToolInHand/>
     for at, clue in game.sewing.puzzle.clues key at { <SquareCount clue={clue}/> }
     <EarlyLoop/>
     <ThreadOnNeedle/>
