@@ -1,4 +1,5 @@
 import test_tabs { BrowserTab, css }
+import ./board { Board }
 import ./dragons { Dragon }
 import ./playing {
   click_at, click_hole, drag, has_lines, open_back, open_saved, point_to, sew, sewn_count, status,
@@ -131,4 +132,40 @@ test "a hint's circle is drawn over the threads, and over the veil of a rival's 
   tab.click("Hint")
   tab.click("Show why")
   expect tab.count(css(".sewn ~ .veil ~ .hinted")) == 1
+}
+
+// Takes hints until one has a rival whose loop has several stitches. It gives what's sewn by then,
+// the rival's place in the hint, and the loop.
+fn first_long_rival_loop(answer: Sewing) -> (List<Link>, Int, List<Int>) {
+  var played = Board(Sewing(answer.puzzle))
+  loop {
+    some(:forced(step, rivals)) = hint.hint_for(played, answer.thread) else panic("no such hint")
+    for at, rival in rivals {
+      if rival.obstacle is :early_loop(stitches) and stitches.size >= 3 {
+        return (played.sewing.thread.links(), at, stitches)
+      }
+    }
+
+    played.sew(step.link)
+  }
+}
+
+test "Show why draws the whole of a rival's long loop" {
+  set_time_limit(120s)
+  answer = weave(:firedrake, 1)
+  front = answer.puzzle.stitches
+  (links, place, stitches) = first_long_rival_loop(answer)
+  size = stitches.size
+  behind = List.filled_by(size, at => {
+    (from, to) = (stitches[at], stitches[(at + 1) % size])
+    line_on_back(:firedrake, Stitch { start: front[from].end, end: front[to].start })
+  })
+
+  tab = open_saved(:firedrake, links)
+  tab.click("Hint")
+  for _ in 0..=place { tab.click("Show why") }
+  expect status(tab).contains("would close a loop early, with {size} visible stitches.")
+  expect has_lines(tab, ".loop .in-front", stitches.map(it => line_on_back(:firedrake, front[it])))
+  expect has_lines(tab, ".loop .behind", behind[..size - 1])
+  expect has_lines(tab, ".rival", behind[size - 1..])
 }
