@@ -33,6 +33,15 @@ pub fn Board.restored(take puzzle: Puzzle, links: [Link], crosses: [Link]) -> Bo
   board
 }
 
+// The page saves a board as its links and its crosses.
+pub proof fn saved_board_comes_back(board: Board) {
+  spec again = Board.restored(board.sewing.puzzle, board.sewing.thread.links(), board.crosses)
+  claim again.sewing == board.sewing
+  claim every link: Link { again.crosses.has(link) == board.crosses.has(link) }
+
+  sewing.saved_game_comes_back(board.sewing)
+}
+
 pub fn Board.is_empty(self) -> Bool { @sewing.thread.links().is_empty() and @crosses.is_empty() }
 
 // The rings that are crossed out for a bead, in the order of their columns and then their rows.
@@ -50,10 +59,20 @@ pub fn Board.sew(edit self, link: Link) {
     @sewing.thread.next == (old @sewing.thread.next).with_item_at(link.from, some(link.to))
   }
 
+  spec earlier = refusal_without_chalk((old self).sewing, link)
+  claim succeeds == (earlier is none and not @crosses.has(link))
+  claim if fails refusal { refusal == (earlier else Refusal.crossed_out) }
+
   var sewing = copy @sewing
   sewing.sew(link)
   if @crosses.has(link) { fail Refusal.crossed_out }
   @sewing = sewing
+}
+
+spec fn refusal_without_chalk(sewing: Sewing, link: Link) -> Refusal? {
+  var tried = copy sewing
+  tried.sew(link) catch refusal { return refusal }
+  none
 }
 
 pub fn Board.unpick(edit self, from: Int) {

@@ -75,6 +75,9 @@ pub spec fn most_crossings(sewing: Sewing, possible: [Link], square: Square) -> 
 pub fn possible_links(sewing: Sewing) -> List<Link> {
   claim never panics
   claim every link in result { is_in_reach(sewing, link) }
+  claim every link: Link {
+    if is_in_reach(sewing, link) { result.has(link) == not is_forbidden(sewing, link) }
+  }
 
   links_in_reach(sewing).filter(link => obstacle(sewing, link) is none)
 }
@@ -116,6 +119,9 @@ pub spec fn is_in_reach(sewing: Sewing, link: Link) -> Bool {
 
 // The first reason that's true, if any is.
 pub fn obstacle(sewing: Sewing, link: Link) -> Obstacle? {
+  claim (result is not none) == is_forbidden(sewing, link)
+  claim if result is some(found) { is_first_reason(sewing, link, found) }
+
   steps = sewing.puzzle.hidden(link).length()
   if sewing.puzzle.given_length(link.from) is some(given) and given != steps {
     return :wrong_length(steps, given)
@@ -124,6 +130,45 @@ pub fn obstacle(sewing: Sewing, link: Link) -> Obstacle? {
   overfilled = sewing.puzzle.clues.first_where(clue => would_overfill(sewing, link, clue))
   if overfilled is some(:crossings(square, _)) { return :full_square(square) }
   :early_loop(try sewing.thread.early_loop(link))
+}
+
+pub spec fn is_forbidden(sewing: Sewing, link: Link) -> Bool {
+  has_wrong_length(sewing, link)
+    or overfills_any(sewing, link)
+    or sewing.thread.early_loop(link) is not none
+}
+
+// Whether an obstacle is true in every detail, and no earlier kind is.
+pub spec fn is_first_reason(sewing: Sewing, link: Link, reason: Obstacle) -> Bool {
+  match reason {
+    :wrong_length(steps, given) => steps == sewing.puzzle.hidden(link).length()
+      and sewing.puzzle.clues.has(:length(link.from, given))
+      and steps != given
+    :full_square(square) => not has_wrong_length(sewing, link) and any clue in sewing.puzzle.clues {
+      clue is :crossings(counted, count)
+        and counted == square
+        and overfills(sewing, link, square, count)
+    }
+    :early_loop(stitches) => not has_wrong_length(sewing, link)
+      and not overfills_any(sewing, link)
+      and sewing.thread.is_early_loop(stitches, link)
+  }
+}
+
+spec fn has_wrong_length(sewing: Sewing, link: Link) -> Bool {
+  sewing.puzzle.given_length(link.from) is some(given)
+    and given != sewing.puzzle.hidden(link).length()
+}
+
+spec fn overfills_any(sewing: Sewing, link: Link) -> Bool {
+  any clue in sewing.puzzle.clues {
+    clue is :crossings(square, count) and overfills(sewing, link, square, count)
+  }
+}
+
+spec fn overfills(sewing: Sewing, link: Link, square: Square, count: Int) -> Bool {
+  sewing.puzzle.hidden(link).crosses(square)
+    and sewing.puzzle.crossings(sewing.thread, square) + 1 > count
 }
 
 fn would_overfill(sewing: Sewing, link: Link, clue: Clue) -> Bool {

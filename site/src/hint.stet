@@ -1,6 +1,9 @@
 // Picks the most useful thing to tell a player who's stuck.
 import ./board { Board }
-import ./deduction { Deduction, Obstacle, deductions, is_in_reach, links_in_reach, obstacle }
+import ./deduction {
+  Deduction, Obstacle, deductions, is_first_reason, is_forbidden, is_in_reach, links_in_reach,
+  obstacle,
+}
 import ./sewing { Sewing }
 import ./soundness { finishes }
 import ./thread { Link, Thread }
@@ -56,6 +59,9 @@ fn easiest_step(sewing: Sewing) -> Hint? {
     }
   }
 
+  // Its rivals are just the stitches that it rules out, each with the first reason that's true.
+  claim if result is some(:forced(deduction, rivals)) { are_rivals_of(sewing, deduction, rivals) }
+
   easiest =
     try deductions(sewing).min_by(it => rivals_of(sewing, it).sum(rival => effort(rival.obstacle)))
   prove every solved: Sewing {
@@ -73,8 +79,29 @@ fn easiest_step(sewing: Sewing) -> Hint? {
   Hint.forced(easiest, rivals)
 }
 
+spec fn are_rivals_of(sewing: Sewing, deduction: Deduction, rivals: [Rival]) -> Bool {
+  (every rival in rivals {
+    is_rival(sewing, deduction, rival.link) and is_first_reason(sewing, rival.link, rival.obstacle)
+  })
+    and every link: Link {
+      if is_rival(sewing, deduction, link) {
+        any rival in rivals { rival.link == link }
+      }
+    }
+}
+
+spec fn is_rival(sewing: Sewing, deduction: Deduction, link: Link) -> Bool {
+  is_in_reach(sewing, link) and is_forbidden(sewing, link) and match deduction.reason {
+    :only_way_out => link.from == deduction.link.from
+    :only_way_in => link.to == deduction.link.to
+    :square_needs_it(square) => sewing.puzzle.hidden(link).crosses(square)
+  }
+}
+
 // The links that would compete with the deduced one, if nothing were in their way.
 fn rivals_of(sewing: Sewing, deduction: Deduction) -> List<Rival> {
+  claim are_rivals_of(sewing, deduction, result)
+
   competing = links_in_reach(sewing).filter(link => match deduction.reason {
     :only_way_out => link.from == deduction.link.from
     :only_way_in => link.to == deduction.link.to
@@ -82,4 +109,23 @@ fn rivals_of(sewing: Sewing, deduction: Deduction) -> List<Rival> {
   })
 
   competing.filter_map(link => Rival { link, obstacle: try obstacle(sewing, link) })
+}
+
+// Chalk them never crosses out a stitch of the answer, and no cross stops Sew it for me.
+pub proof fn hints_do_no_harm(board: Board, answer: Sewing) {
+  require answer.puzzle == board.sewing.puzzle and answer.is_solved()
+  claim if hint_for(board, answer.thread) is some(:forced(deduction, rivals)) {
+    answer.thread.has(deduction.link)
+      and not board.crosses.has(deduction.link)
+      and every rival in rivals { not answer.thread.has(rival.link) }
+  }
+
+  if hint_for(board, answer.thread) is some(:forced(_, rivals)) {
+    prove finishes(answer, board.sewing)
+    prove every rival in rivals { not answer.thread.has(rival.link) } by {
+      if answer.thread.has(rival.link) {
+        soundness.answer_is_not_forbidden(board.sewing, answer, rival.link)
+      }
+    }
+  }
 }

@@ -1,5 +1,5 @@
 // A proof that deduction never guesses. Nothing here runs.
-import ./deduction { Deduction, deductions, is_forced, is_in_reach, obstacle, possible_links }
+import ./deduction { Deduction, deductions, is_forbidden, is_forced, is_in_reach, possible_links }
 import ./grid { Square }
 import ./loops { follow }
 import ./sewing { Sewing }
@@ -25,6 +25,26 @@ pub proof fn deductions_are_right(sewing: Sewing, answer: Sewing) {
       :only_way_out => answer_stays_possible(sewing, answer, it.link.from)
       :only_way_in => only_way_in_is_right(sewing, answer, it.link)
       :square_needs_it(square) => square_is_right(sewing, answer, square, it.link)
+    }
+  }
+}
+
+// No clue or loop ever forbids a stitch of such an answer.
+pub proof fn answer_is_not_forbidden(sewing: Sewing, answer: Sewing, link: Link) {
+  require finishes(answer, sewing) and is_in_reach(sewing, link)
+  require answer.thread.next[link.from] == some(link.to)
+  claim not is_forbidden(sewing, link)
+
+  spec size = sewing.thread.next.size
+  loops.part_closes_no_loop(sewing.thread.next, answer.thread.next, link.from, link.to)
+  prove every clue in sewing.puzzle.clues {
+    if clue is :crossings(square, count) and sewing.puzzle.hidden(link).crosses(square) {
+      sewing.puzzle.crossings(sewing.thread, square) < count
+    }
+  } by {
+    if clue is :crossings(square, _) {
+      crossings_add_up(sewing, answer, square, size)
+      prove yet_to_cross(sewing, answer, square, size).has(link.from)
     }
   }
 }
@@ -74,19 +94,7 @@ proof fn answer_stays_possible(sewing: Sewing, answer: Sewing, from: Int) {
   claim possible_links(sewing).has(link)
 
   prove is_in_reach(sewing, link)
-  loops.part_closes_no_loop(sewing.thread.next, answer.thread.next, from, link.to)
-  prove every clue in sewing.puzzle.clues {
-    if clue is :crossings(square, count) and sewing.puzzle.hidden(link).crosses(square) {
-      sewing.puzzle.crossings(sewing.thread, square) < count
-    }
-  } by {
-    if clue is :crossings(square, _) {
-      crossings_add_up(sewing, answer, square, size)
-      prove yet_to_cross(sewing, answer, square, size).has(from)
-    }
-  }
-
-  prove obstacle(sewing, link) is none
+  answer_is_not_forbidden(sewing, answer, link)
 }
 
 // The answer gets to every start somehow.
