@@ -38,8 +38,6 @@ pub proof fn saved_board_comes_back(board: Board) {
   spec again = Board.restored(board.sewing.puzzle, board.sewing.thread.links(), board.crosses)
   claim again.sewing == board.sewing
   claim every link: Link { again.crosses.has(link) == board.crosses.has(link) }
-
-  sewing.saved_game_comes_back(board.sewing)
 }
 
 pub fn Board.is_empty(self) -> Bool { @sewing.thread.links().is_empty() and @crosses.is_empty() }

@@ -121,7 +121,6 @@ pub proof fn hints_do_no_harm(board: Board, answer: Sewing) {
   }
 
   if hint_for(board, answer.thread) is some(:forced(_, rivals)) {
-    prove finishes(answer, board.sewing)
     prove every rival in rivals { not answer.thread.has(rival.link) } by {
       if answer.thread.has(rival.link) {
         soundness.answer_is_not_forbidden(board.sewing, answer, rival.link)

@@ -93,7 +93,6 @@ proof fn answer_stays_possible(sewing: Sewing, answer: Sewing, from: Int) {
   spec link = true_link(answer, from)
   claim possible_links(sewing).has(link)
 
-  prove is_in_reach(sewing, link)
   answer_is_not_forbidden(sewing, answer, link)
 }
 
