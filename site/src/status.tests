@@ -1,7 +1,10 @@
 import test_tabs { BrowserTab, css, open_tab }
+import ./deduction { links_in_reach }
 import ./playing {
   chalk, crossed_from, has_lines, label_of, open_back, open_saved, sew, sewn_count, status,
 }
+import ./sewing { Sewing }
+import ./weaver { weave }
 
 with test_tabs
 
@@ -154,4 +157,18 @@ test "Chalk them isn't saved over another tab's work, and doesn't bring back a s
   tab.click("Chalk them")
   expect status(tab).starts_with("Another tab has changed this puzzle")
   expect tab.count(css(".back .chalk-mark, .hinted")) == 0 and tab.is_disabled("Undo")
+}
+
+test "a hint's buttons alone finish a cloth that's badly sewn and mostly crossed out" {
+  set_time_limit(120s)
+  links = links_in_reach(Sewing(weave(:hatchling, 1).puzzle))
+  tab = open_saved(:hatchling, links[..20], crosses: links[10..])
+  tab.click("Chalk")
+  while tab.is_visible("Hint") {
+    tab.click("Hint")
+    if tab.is_visible("Chalk them") { tab.click("Chalk them") }
+    tab.click(css(".offers button:first-child"))
+  }
+
+  expect tab.is_visible("Hatchling, solved")
 }
