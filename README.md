@@ -43,7 +43,8 @@ A stitch that breaks a clue is allowed, and the clue turns red.
   whatever its number. The needle refuses a crossed-out stitch, if it has no other reason to.
 - No stitch is ever both sewn and crossed out. Where a save has both, the stitch stays.
 - A loose bead has a mark toward each ring that's crossed out for it, and its label lists them. A
-  sewn bead's are hidden until it's held or unpicked. A held bead's rings are crossed too.
+  sewn bead's are hidden until it's held or unpicked. A held bead's rings are crossed too. Marks
+  that would hide each other are eased apart.
 - Each change of chalk is one move for Undo, and is saved with the stitches. Start over clears both.
   New puzzle does too, and asks first if an unsolved puzzle has either.
 - The page opens with the needle, and only Chalk or C changes the tool. That keeps hold of a bead,
@@ -71,7 +72,8 @@ A stitch that breaks a clue is allowed, and the clue turns red.
 - Undo is cleared by a reload, another dragon, a new puzzle, or another tab's change to the same
   dragon. Play on a different dragon in another tab disturbs nothing.
 - The whole hoop fits on the screen, however a phone is held.
-- The toolbar and the row of dragons stay put, so a second click never lands on one by surprise.
+- The toolbar, Chalk, a hint's buttons and the row of dragons stay put, so a second click never
+  lands on one by surprise.
 
 ## Limits
 
@@ -90,9 +92,10 @@ that hold the rules. That the page calls those rightly, and draws what they say,
 - No hidden stitch exceeds the reach, no two come up at the same start, and there's never a loop
   that leaves a stitch out. These are claims on the types `Sewing` and `Thread`, so they hold for
   restored games too.
-- A move is refused only if it would break one of those rules or stay in its own hole, and a refused
-  move changes nothing. The reason that's given is the first that's true of: the same hole, too far,
-  a ring that's taken, and an early loop. A loop of any size is reported whole, in order.
+- The needle refuses a stitch only if it would break one of those rules or stay in its own hole, or
+  is crossed out. A refused move changes nothing. The reason that's given is the first that's true
+  of: the same hole, too far, a ring that's taken, an early loop, and a cross. A loop of any size is
+  reported whole, in order.
 - The path that's worked out for a finished thread alternates front and back, has every visible
   stitch exactly once, is unbroken, and ends where it began.
 - A length is the steps across plus the steps up or down, and a stitch crosses a square just when
@@ -101,11 +104,22 @@ that hold the rules. That the page calls those rightly, and draws what they say,
 - Restoring the links of a legal game, in any order, gives back that whole game. Restoring any other
   list sews nothing that isn't in it. Writing the links to the browser and reading them back is only
   tested.
+- No stitch is ever both sewn and crossed out. That's a claim on the type `Board`, so it holds after
+  Undo and a reload too. Restoring sews the same stitches whatever is chalked, and keeps just the
+  saved crosses that are within reach and not sewn.
+- Chalking a stitch changes its cross and nothing else, and is refused just when it's out of reach
+  or sewn, with the true reason. Sewing and unpicking change no cross.
 - A save replaces only the work that it's told the player saw, keeps every other dragon's, and is
   never refused if that work is still the newest. That the page tells it the truth is only tested.
 - Every stitch that's deduced, or that a hint suggests, is in every answer that the sewing could
   still become. A hint points out a mistake just when a stitch isn't in the answer that it's given.
-  That anything is deduced at all is only tested.
+  If there's none, it points out a cross just when one is on that answer, and otherwise it doesn't
+  depend on the chalk. That anything is deduced at all is only tested.
+- A hint's rivals are just those that the rules above describe. Each has the first reason that's
+  true, with the right two lengths, a square that it would overfill, or its whole loop. Putting that
+  into words is only tested.
+- No rival is in the answer, and crossing out a list of stitches crosses out no others, so Chalk
+  them is safe. The stitch that a hint suggests is never one that's crossed out.
 - A woven puzzle has its dragon's visible stitches and reach, and no answer but the one that it was
   woven with. Reading those stitches from the dragon's list of points is only tested.
 - The weaver's random numbers are seeded by just the puzzle's number and its dragon. What it makes
@@ -122,20 +136,25 @@ The weaver checks that its answer solves the puzzle, each time, and starts again
 - That weaving finishes, and that a puzzle's number always gives the same puzzle. Every stitch, link
   and clue is pinned for each dragon's first twenty puzzles and five much later ones. A separate
   search also counts the answers of each dragon's first four.
-- Which hint is chosen, the reasons that it gives, and that hints alone get to the answer.
+- Which hint is chosen, its wording, and that hints alone get to the answer, from random stitches
+  and chalk, and with every stitch crossed out.
 - On every dragon: the stitches, holes and clues that are drawn, long early loops, the replay's
   order, and sewing by mouse and by finger.
-- On one or two dragons: the keys, the messages, two tabs at once, and Undo and saving, which are
-  compared with plain lists.
+- On one or two dragons: the keys, the messages, switching tools, the chalk and rivals that are
+  drawn, two tabs at once, and Undo and saving, which are compared with plain lists.
+- With every stitch crossed out: that no chalk mark hides another, on any dragon, or covers a
+  number, on a phone's Firedrake.
 - That the needle holds only a stitch of this puzzle, that a hint on show is still true, and that
   the tab knows which work is on show. These three `tested claim`s are checked after every event of
   the page tests.
 - That the hoop fits, on 176 screens from 320 by 320 to 1280 by 1200. On eight, that the panel fits
-  and its toolbar stays put, from the longest hint to the last dragon.
+  and its toolbar and Chalk stay put, from the longest hint to the last dragon, and that a hint's
+  buttons don't move as they're used.
 - Presses on a turning cloth, against a model of its perspective. Page tests see it only at rest.
 
-No test looks at colors, so one would see that a clue is marked as broken, but not that it's red. The
-page hasn't been tried on a real phone, or with a screen reader.
+No test looks at colors, so one would see that a clue is marked as broken, but not that it's red. How
+bold a hint's circle and the chalk are has only been judged from screenshots. The page hasn't
+been tried on a real phone, or with a screen reader.
 
 ## The code
 
@@ -143,11 +162,11 @@ It's all in site/src.
 
 | Part | Files |
 |-|-|
-| The rules | grid, thread, puzzle, sewing |
+| The rules | grid, thread, puzzle, sewing, board |
 | Making and solving puzzles | dragons, weaver, deduction, hint |
 | Proofs that never run | crossing, loops, soundness |
 | State | game, progress, needle, pointer, keyboard, commands, finale |
-| Geometry and wording | layout, aim, compass, silks, words |
+| Geometry and wording | layout, aim, compass, rim, silks, words |
 | Views | app, hoop, cloth, front, replay, back, marks, threads, guides, panel, status, shelf, legend |
 
 A saved game has only its puzzle's number. So changing a dragon, the weaver or the deductions changes
