@@ -14,8 +14,8 @@ It's written in Stet, whose pages are experimental. It has been tried only in Ch
 On the back, a gold **bead** is where a visible stitch ends, and a **ring** is where one starts.
 Most holes have both. Drag from a bead to a ring, or tap one and then the other. Tap a hidden stitch
 to unpick it. **Chalk** swaps the needle for chalk, which crosses out the stitches that you've ruled
-out. **Hint** says where to look and why, or points out a wrong stitch or cross. The page lists its
-keys.
+out, and sews a bead's last one for you. **Hint** says where to look and why, or points out a wrong
+stitch or cross. The page lists its keys.
 
 There are five dragons, of 17 to 44 stitches, and **New puzzle** hides another thread behind the same
 one. Each dragon's work is kept in the browser. The Undo history isn't.
@@ -37,7 +37,7 @@ A stitch that breaks a clue is allowed, and the clue turns red.
 
 - With chalk in hand, whatever would sew a stitch crosses it out, or rubs out the cross that's there.
   The opposite direction is another stitch.
-- Chalk never sews or unpicks. So a tap on a thread, or Delete, is refused, and a held stitch has no
+- Chalk never unpicks. So a tap on a thread, or Delete, is refused, and a held stitch has no
   Unpick it.
 - Any stitch within reach can be crossed out unless it's sewn, so chalk shows a bead's whole reach,
   whatever its number. The needle refuses a crossed-out stitch, if it has no other reason to.
@@ -50,6 +50,20 @@ A stitch that breaks a clue is allowed, and the clue turns red.
 - The page opens with the needle, and only Chalk or C changes the tool. That keeps hold of a bead,
   and leaves a hint showing. Chalk on a solved cloth doesn't start the replay again.
 
+### The last ring
+
+- A ring is **open** to a loose bead if it's at another hole within reach, no thread comes up there,
+  it's at the bead's exact length if the bead has a number, and that stitch isn't crossed out.
+  Squares and loops have no say.
+- When the player draws a cross that takes its bead from two open rings to one, the stitch to that
+  ring is sewn, right or wrong. No other bead is sewn, and nothing else sets this off: not rubbing
+  out, Chalk them, sewing, unpicking or opening a save.
+- The message names the stitch as the only one left, and then any clue that's broken. Chalk stays in
+  hand, and the bead keeps its crosses.
+- The cross and the stitch are one move, for Undo, Redo and saving.
+- If that stitch would close a loop too early, it isn't sewn, since the thread has to be one loop.
+  The cross stays, the message says why, and the whole loop is drawn in red.
+
 ### Hints
 
 - A wrong stitch comes first, and then a cross on a stitch of the answer. Otherwise chalk makes no
@@ -60,6 +74,7 @@ A stitch that breaks a clue is allowed, and the clue turns red.
 - **Show why** goes round the rivals, and gives the first reason that's true of each: the wrong
   length, an overfilled square, or an early loop.
 - **Chalk them** crosses them all out as one move, and never crosses out a stitch of the answer.
+- A hint's circle is plain at every moment, and never hides a hole or a thread.
 - From any stitches and any chalk, following hints alone finishes the puzzle.
 
 ### The page
