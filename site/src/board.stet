@@ -11,6 +11,9 @@ pub type Board { pub readonly sewing: Sewing, pub readonly crosses: List<Link> }
   claim every link in @crosses { can_cross_out(@sewing, link) }
   claim @crosses.all_distinct(link => link)
 
+// What became of the one stitch that a cross left open to its bead.
+pub type LastRing = sewn(Link) | early_loop(link: Link, stitches: List<Int>)
+
 // Any stitch within reach can be crossed out, right or wrong, except one that's sewn.
 pub fn can_cross_out(sewing: Sewing, link: Link) -> Bool {
   0 <= link.from < sewing.thread.next.size
@@ -81,12 +84,20 @@ pub fn Board.unpick(edit self, from: Int) {
   @sewing.unpick(from)
 }
 
-// Crosses a stitch out, or rubs out the cross that it has.
-pub fn Board.chalk(edit self, link: Link) {
+// Crosses a stitch out, or rubs out the cross that it has. A cross that takes its bead from two
+// open rings to one sews the stitch that's left, unless that would close a loop early.
+pub fn Board.chalk(edit self, link: Link) -> LastRing? {
   require 0 <= link.from < @sewing.thread.next.size and 0 <= link.to < @sewing.thread.next.size
 
-  // Chalk never sews or unpicks, and changes no cross but this one.
-  claim @sewing == old @sewing
+  // Chalk sews no stitch but the one that it reports, and changes no cross but this one.
+  claim @sewing.puzzle == old @sewing.puzzle
+  claim if succeeds {
+    @sewing.thread.next == match result {
+      some(:sewn(last)) => (old @sewing.thread.next).with_item_at(link.from, some(last.to))
+      else => old @sewing.thread.next
+    }
+  }
+
   claim if fails { identical(self, old self) }
   claim if succeeds {
     every other: Link {
@@ -104,7 +115,33 @@ pub fn Board.chalk(edit self, link: Link) {
 
   @sewing.check_reach(link)
   if @sewing.thread.has(link) { fail Refusal.sewn }
-  if @crosses.has(link) { @crosses.retain(other => other != link) } else { @crosses.push(link) }
+  if @crosses.has(link) {
+    @crosses.retain(other => other != link)
+    return none
+  }
+
+  was_open = @open_rings(link.from).has(link.to)
+  @crosses.push(link)
+  if not was_open { return none }
+  [to] = @open_rings(link.from) else return none
+  last = Link { from: link.from, to }
+  if @sewing.thread.early_loop(last) is some(stitches) { return :early_loop(last, stitches) }
+  @sew(last)
+  :sewn(last)
+}
+
+// The visible stitches whose rings are open to a bead. Squares and loops have no say.
+fn Board.open_rings(self, from: Int) -> List<Int> {
+  if @sewing.thread.next[from] is not none { return [] }
+  puzzle = @sewing.puzzle
+  given = puzzle.given_length(from)
+  List.filled_by(puzzle.stitches.size, to => to).filter(to => {
+    link = Link { from, to }
+    puzzle.can_reach(link)
+      and not @sewing.thread.is_reached(to)
+      and (given is none or given == puzzle.hidden(link).length())
+      and not @crosses.has(link)
+  })
 }
 
 // Crosses out each of these that can be, and rubs nothing out.

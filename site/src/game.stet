@@ -88,7 +88,7 @@ pub fn unpick(from: Int) {
 // Crosses a stitch out, or rubs its cross out. Fails with a Refusal if it's sewn or out of reach.
 pub fn chalk(link: Link) {
   var changed = copy @board
-  changed.chalk(link)
+  _ = changed.chalk(link)
   make_move(changed)
 }
 

@@ -57,7 +57,7 @@ fn follow_hints(take board: Board, answer: Thread) -> Sewing {
       }
       :wrong_cross(link) => {
         expect answer.has(link) and board.crosses.has(link)
-        board.chalk(link)
+        expect board.chalk(link) is none
       }
       :forced(deduction, rivals) => {
         expect rivals.sorted_by(it => (it.link.from, it.link.to))

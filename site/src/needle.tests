@@ -120,3 +120,96 @@ test "the cloth says which tool is in hand, and chalk trails no thread" {
   expect tab.texts(css(".chalking .in-hand")) == ["Chalk in hand"]
   expect tab.count(css(".trailing .gold")) == 0 and tab.count(css(".chalk-stroke")) == 1
 }
+
+test "a cross that leaves one ring sews it, as one move for Undo, Redo and saving" {
+  tab = open_back()
+  tab.click("Chalk")
+  match each("drag", "taps", "keys") {
+    "drag" => drag(tab, "D9", "G9")
+    "taps" => for hole in ["D9", "G9"] { click_hole(tab, hole) }
+    else => sew(tab, ["D9 G9"])
+  }
+
+  expect label_of(tab, "D9").contains("sewn to B7") and tab.is_visible("Sewn 1 of 17")
+  expect has_chalk_in_hand(tab)
+  tab.click("Undo")
+  expect sewn_count(tab) == 0
+    and tab.count(css(".back .chalk-mark")) == 0
+    and tab.is_disabled("Undo")
+  tab.click("Redo")
+  if each(false, true) {
+    tab.reload()
+    tab.click("Flip to the back")
+  }
+
+  // A sewn bead shows its crosses while it's held.
+  sew(tab, ["D9"])
+  expect label_of(tab, "D9").starts_with("D9, sewn to B7, crossed out to G9,")
+}
+
+test "only the rings at a numbered bead's length are open" {
+  tab = open_back()
+  tab.click("Chalk")
+  drag(tab, "C4", "E3")
+  drag(tab, "C4", "C2")
+  expect sewn_count(tab) == 0
+  sew(tab, ["C4 E5"])
+  expect label_of(tab, "C4").contains("sewn to A3") and sewn_count(tab) == 1
+}
+
+test "chalk may sew a wrong stitch, and neither unpicking nor a reload sews it again" {
+  tab = open_back()
+  sew(tab, ["A3 E3"])
+  chalk(tab, ["C4 A3"])
+  expect label_of(tab, "C4").contains("sewn to E5")
+  tab.click("Hint")
+  expect status(tab) == "The stitch from C4 to E5 isn't where the thread went."
+  tab.click("Unpick it")
+  expect label_of(tab, "C4").starts_with("C4, bead, length 3, crossed out to A3,")
+  tab.reload()
+  tab.click("Hint")
+  expect label_of(tab, "C4").starts_with("C4, bead, length 3, crossed out to A3,")
+  expect status(tab) == "The cross from C4 to A3 is wrong. That's where the thread went."
+}
+
+test "a bead that never had two open rings isn't sewn, by a cross or by rubbing one out" {
+  tab = open_back()
+  for stitch in ["F1 E3", "F1 F3", "F1 F3"] {
+    chalk(tab, [stitch])
+    expect tab.is_visible("Sewn 0 of 17")
+  }
+
+  expect crossed_from(tab, "F1") == ["E3"]
+}
+
+test "a bead isn't sewn because another's stitch leaves it one ring, whichever tool sewed that" {
+  tab = open_back()
+  chalk(tab, ["A4 A3", "A4 C4"])
+  if each(false, true) { sew(tab, ["D9 B7"]) } else { chalk(tab, ["D9 G9"]) }
+  expect label_of(tab, "D9").contains("sewn to B7") and label_of(tab, "A4").starts_with("A4, bead")
+  expect tab.is_visible("Sewn 1 of 17")
+}
+
+test "a square has no say in which rings are open" {
+  tab = open_back()
+  sew(tab, ["B7 A4"])
+  tab.click("Chalk")
+  sew(tab, ["A4 A3", "A4 C2", "A4 C4"])
+  expect label_of(tab, "A4").contains("sewn to B7")
+  expect tab.count(css(`.is-broken[aria-label="Square A5–B6, crossed by 2 of 1"]`)) == 1
+}
+
+test "Chalk them sews nothing, though it leaves a bead one ring" {
+  tab = open_back()
+  chalk(tab, ["B7 C4"])
+  for _ in 0..7 {
+    tab.click("Hint")
+    tab.click("Sew it for me")
+  }
+
+  tab.click("Hint")
+  tab.click("Chalk them")
+  expect label_of(tab, "B7").starts_with("B7, bead, crossed out to C4 and D9,")
+  expect tab.is_visible("Sewn 7 of 17")
+  expect status(tab).starts_with("Only one bead can get to the ring at D9.")
+}

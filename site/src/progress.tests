@@ -1,8 +1,10 @@
 import random
 import test_tabs { BrowserTab, css, open_tab }
+import ./dragons { Dragon }
 import ./playing {
   answer, chalk, crossed_from, label_of, open_back, open_saved, sew, sewn_count, status,
 }
+import ./puzzle { Puzzle }
 import ./weaver { weave }
 
 with test_tabs
@@ -11,25 +13,41 @@ with test_tabs
 data Cloth { number: Int = 1, stitches: List<Text> = [], crosses: List<Text> = [] }
 data Memory { earlier: List<Cloth> = [], later: List<Cloth> = [] }
 
-type Move = sew | chalk | unpick | undo | redo | start_over | new_puzzle | other_dragon | reload
+type Move =
+  | sew
+  | chalk
+  | narrow_down
+  | unpick
+  | undo
+  | redo
+  | start_over
+  | new_puzzle
+  | other_dragon
+  | reload
 
 // Sewing and chalking come up most, so that there's something to lose.
 const moves: List<Move> =
-  Move.all + [Move.sew, :sew, :sew, :sew, :chalk, :chalk, :chalk, :undo, :undo, :redo]
+  Move.all + [Move.sew, :sew, :sew, :sew, :chalk, :chalk, :chalk, :narrow_down, :undo, :undo, :redo]
 
-// No two of these share a ring or make a loop, on either dragon, so only a cross refuses one.
+// Both dragons have these beads, and these stitches within reach of them.
+const beads: List<Text> = ["A3", "C2", "F1"]
 const legal: List<Text> = ["C2 C4", "C2 F1", "F1 E3", "A3 C2"]
 
 fn shown_stitches(tab: BrowserTab) -> List<Text> {
-  shown = legal.filter(stitch => label_of(tab, stitch[..2]).contains("sewn to {stitch[3..]}"))
+  var shown = List<Text>()
+  for bead in beads {
+    label = label_of(tab, bead)
+    if label.cut_text("sewn to ").1 is some(rest) { shown.push("{bead} {rest[..2]}") }
+  }
+
   expect sewn_count(tab) == shown.size
-  shown.sorted()
+  shown
 }
 
 // Each bead is picked up, since a sewn one hides its crosses until then.
 fn shown_crosses(tab: BrowserTab) -> List<Text> {
   var shown = List<Text>()
-  for bead in ["A3", "C2", "F1"] {
+  for bead in beads {
     sew(tab, [bead])
     for ring in crossed_from(tab, bead) { shown.push("{bead} {ring}") }
     tab.press("escape")
@@ -49,9 +67,59 @@ fn Cloth.change_to(edit self, stitches: [Text], crosses: [Text], edit memory: Me
   self = changed
 }
 
+fn open_stitches(puzzle: Puzzle, stitches: [Text], crosses: [Text], bead: Str) -> List<Text> {
+  var open = List<Text>()
+  for from, front in puzzle.stitches {
+    if front.end.name() != bead or stitches.any(it => it.starts_with(bead)) { continue }
+    for ring in puzzle.stitches.map(it => it.start) {
+      steps = (ring.column - front.end.column).abs() + (ring.row - front.end.row).abs()
+      stitch = "{bead} {ring.name()}"
+      if steps == 0 or steps > puzzle.reach or crosses.has(stitch) { continue }
+      if stitches.any(it => it[3..] == ring.name()) { continue }
+      if puzzle.clues.any(it => it is :length(at, given) and at == from and given != steps) {
+        continue
+      }
+
+      open.push(stitch)
+    }
+  }
+
+  open
+}
+
+// Only three beads are ever sewn, so any loop is early.
+fn closes_loop(puzzle: Puzzle, stitches: [Text], stitch: Str) -> Bool {
+  var ring: Text = stitch[3..]
+  loop {
+    front = puzzle.stitches.first_where(it => it.start.name() == ring) else panic("no such ring")
+    if front.end.name() == stitch[..2] { return true }
+    onward = stitches.first_where(it => it[..2] == front.end.name()) else return false
+    ring = onward[3..]
+  }
+}
+
+fn Cloth.chalk(edit self, puzzle: Puzzle, stitch: Text, edit memory: Memory) {
+  if @stitches.has(stitch) { return }
+  var stitches = copy @stitches
+  crosses = if @crosses.has(stitch) {
+    @crosses.filter(it => it != stitch)
+  } else {
+    @crosses + [stitch]
+  }
+
+  before = open_stitches(puzzle, stitches, @crosses, stitch[..2])
+  after = open_stitches(puzzle, stitches, crosses, stitch[..2])
+  if before.size == 2 and after.size == 1 and not closes_loop(puzzle, stitches, after[0]) {
+    stitches.push(after[0])
+  }
+
+  @change_to(stitches, crosses, edit memory)
+}
+
 test "sewing, Undo, new puzzles, changing dragons and reloading agree with plain lists" {
   set_time_limit(120s)
-  titles = ["Hatchling", "Sea Serpent"]
+  (dragons, titles) = ([Dragon.hatchling, :serpent], ["Hatchling", "Sea Serpent"])
+  var puzzles = dragons.map(it => weave(it, 1).puzzle)
   tab = open_back()
   var rng = random.new(each(1..=4))
   var cloths = [Cloth {}, Cloth {}], current = 0, memory = Memory {}
@@ -65,12 +133,21 @@ test "sewing, Undo, new puzzles, changing dragons and reloading agree with plain
     match moves[rng.below(moves.size)] {
       :sew => {
         sew(tab, [stitch])
-        if not crosses.has(stitch) { cloth.change_to(others + [stitch], crosses, edit memory) }
+        is_refused = crosses.has(stitch)
+          or others.any(it => it[3..] == stitch[3..])
+          or closes_loop(puzzles[current], others, stitch)
+        if not is_refused { cloth.change_to(others + [stitch], crosses, edit memory) }
       }
       :chalk => {
         chalk(tab, [stitch])
-        toggled = legal.filter(it => crosses.has(it) != (it == stitch))
-        if not stitches.has(stitch) { cloth.change_to(stitches, toggled, edit memory) }
+        cloth.chalk(puzzles[current], stitch, edit memory)
+      }
+      :narrow_down => {
+        var open = open_stitches(puzzles[current], stitches, crosses, bead)
+        rng.shuffle(edit open)
+        _ = open.pop()
+        chalk(tab, open)
+        for crossed in open { cloth.chalk(puzzles[current], crossed, edit memory) }
       }
       :unpick => {
         tab.press_in(css("#hole-{bead}"), "backspace")
@@ -92,6 +169,7 @@ test "sewing, Undo, new puzzles, changing dragons and reloading agree with plain
         tab.click("New puzzle")
         if not is_empty { tab.click("Leave it") }
         cloth = Cloth { number: cloth.number + 1 }
+        puzzles[current] = weave(dragons[current], cloth.number).puzzle
         memory = Memory {}
       }
       :other_dragon => {
