@@ -1,7 +1,7 @@
 // The puzzle that's in the hoop, and what has been sewn and chalked in it.
 import storage
 import extra/undo { History }
-import ./board { Board }
+import ./board { Board, LastRing }
 import ./dragons { Dragon }
 import ./finale
 import ./hint { Hint, hint_for }
@@ -86,10 +86,12 @@ pub fn unpick(from: Int) {
 }
 
 // Crosses a stitch out, or rubs its cross out. Fails with a Refusal if it's sewn or out of reach.
-pub fn chalk(link: Link) {
+// A stitch that the cross sews is part of the same move.
+pub fn chalk(link: Link) -> LastRing? {
   var changed = copy @board
-  _ = changed.chalk(link)
+  last = changed.chalk(link)
   make_move(changed)
+  last
 }
 
 pub fn cross_out_all(links: [Link]) {

@@ -31,7 +31,7 @@ pub view Strand() {
 }
 
 pub view EarlyLoop() {
-  some(:refused(link, :early_loop(stitches))) = needle.notice else return
+  some(:refused(link, :early_loop(stitches)) | :last_ring(:early_loop(link, stitches))) = needle.notice else return
 
   <g class="loop">
     <Veil/>

@@ -1,5 +1,6 @@
 // The needle, or the chalk in its place: which end it holds, and what became of the last thing that
 // it tried.
+import ./board { LastRing }
 import ./game
 import ./grid { Hole }
 import ./hint { Hint, Rival }
@@ -12,6 +13,7 @@ pub type Notice =
   | no_bead(Hole)
   | no_ring(Hole)
   | refused(link: Link, refusal: Refusal)
+  | last_ring(LastRing)
   // `why` is the place among its rivals that Show why has got to.
   | hint(hint: Hint, why: Int?)
   | overtaken
@@ -68,8 +70,15 @@ pub fn push_through(hole: Hole) {
 pub fn try_link(using: Tool, link: Link) {
   match using {
     :needle => game.sew(link) catch refusal { @notice = Notice.refused(link, refusal) }
-    :chalk => game.chalk(link) catch refusal { @notice = Notice.refused(link, refusal) }
+    :chalk => draw_chalk(link) catch refusal { @notice = Notice.refused(link, refusal) }
   }
+}
+
+fn draw_chalk(link: Link) {
+  last = game.chalk(link) else return
+
+  // If another tab got there first, nothing was sewn, and the notice says so.
+  if @notice is none { @notice = Notice.last_ring(last) }
 }
 
 // Chalk never unpicks.

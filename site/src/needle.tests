@@ -122,6 +122,7 @@ test "the cloth says which tool is in hand, and chalk trails no thread" {
 }
 
 test "a cross that leaves one ring sews it, as one move for Undo, Redo and saving" {
+  set_time_limit(120s)
   tab = open_back()
   tab.click("Chalk")
   match each("drag", "taps", "keys") {
@@ -131,8 +132,10 @@ test "a cross that leaves one ring sews it, as one move for Undo, Redo and savin
   }
 
   expect label_of(tab, "D9").contains("sewn to B7") and tab.is_visible("Sewn 1 of 17")
-  expect has_chalk_in_hand(tab)
+  expect status(tab) == "D9 to B7 is sewn, since it was the only one left for that bead."
+  expect has_chalk_in_hand(tab) and tab.count(css(".warns")) == 0
   tab.click("Undo")
+  expect status(tab).starts_with("The chalk is in hand.")
   expect sewn_count(tab) == 0
     and tab.count(css(".back .chalk-mark")) == 0
     and tab.is_disabled("Undo")
@@ -197,6 +200,8 @@ test "a square has no say in which rings are open" {
   sew(tab, ["A4 A3", "A4 C2", "A4 C4"])
   expect label_of(tab, "A4").contains("sewn to B7")
   expect tab.count(css(`.is-broken[aria-label="Square A5–B6, crossed by 2 of 1"]`)) == 1
+  expect status(tab)
+    == "A4 to B7 is sewn, since it was the only one left for that bead. The square A5–B6 should have 1 thread across it, but has 2."
 }
 
 test "Chalk them sews nothing, though it leaves a bead one ring" {
@@ -212,4 +217,29 @@ test "Chalk them sews nothing, though it leaves a bead one ring" {
   expect label_of(tab, "B7").starts_with("B7, bead, crossed out to C4 and D9,")
   expect tab.is_visible("Sewn 7 of 17")
   expect status(tab).starts_with("Only one bead can get to the ring at D9.")
+}
+
+test "a last ring that would close a loop early is flagged with its whole loop, and not sewn" {
+  tab = open_back()
+  sew(tab, ["A3 E3", "E3 E5"])
+  tab.click("Chalk")
+  sew(tab, ["F3 I2", "F3 H4", "F3 F6", "F3 C2", "F3 C4"])
+  expect status(tab)
+    == "F3 to F1 is the only one left, but it isn't sewn. That would close a loop too early. The loop in red has only 2 of the 17 visible stitches."
+  expect has_lines(tab, ".loop .in-front", ["3,0 4,2", "4,4 3,2"])
+  expect has_lines(tab, ".loop .behind", ["4,2 4,4"]) and has_lines(tab, ".closing", ["3,2 3,0"])
+  expect sewn_count(tab) == 2
+    and crossed_from(tab, "F3").size == 5
+    and tab.count(css(".warns")) == 1
+  tab.click("Undo")
+  expect crossed_from(tab, "F3") == ["C2", "F6", "H4", "I2"] and tab.count(css(".loop")) == 0
+}
+
+test "a last ring isn't sewn over another tab's work, or said to be" {
+  tab = open_back()
+  tab.click("Chalk")
+  tab.store(:local, "progress", `{"works":{"hatchling":{"number":2}}}`, is_heard: false)
+  sew(tab, ["D9 G9"])
+  expect status(tab).starts_with("Another tab has changed this puzzle")
+  expect sewn_count(tab) == 0 and crossed_from(tab, "D9").is_empty() and tab.is_disabled("Undo")
 }

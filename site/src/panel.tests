@@ -125,6 +125,20 @@ test "the toolbar and the shelf stay put, so they never come under a click meant
   tour_panel(tab, () => { expect risky_places(tab) == places })
 }
 
+test "nor do the longest messages about a last ring move them" {
+  set_time_limit(120s)
+  (width, height) = each(screens)
+  tab = open_back()
+  tab.resize(width, height)
+  sew(tab, ["B7 A4", "A3 E3", "E3 E5"])
+  tab.press("c")
+  places = risky_places(tab)
+  sew(tab, ["A4 A3", "A4 C2", "A4 C4"])
+  expect status(tab).ends_with("but has 2.") and risky_places(tab) == places
+  sew(tab, ["F3 I2", "F3 H4", "F3 F6", "F3 C2", "F3 C4"])
+  expect status(tab).ends_with("visible stitches.") and risky_places(tab) == places
+}
+
 // Where Sew it for me and Show why are, from the panel's corner.
 fn offer_places(tab: BrowserTab) -> List<(F64, F64)> {
   panel = tab.bounding_box(css(".work"))

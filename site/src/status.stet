@@ -7,7 +7,10 @@ import ./replay { Scrubber }
 import ./words
 
 pub view Status() {
-  <div class="note" class.warns={needle.notice is some(notice) and notice is not :hint(_, _)}>
+  <div
+    class="note"
+    class.warns={needle.notice is some(notice) and notice is not :hint(_, _) | :last_ring(:sewn(_))}
+  >
     <p role="status">{message()}</p>
     <Offer/>
   </div>
@@ -55,7 +58,7 @@ fn chalk_rivals() {
 }
 
 fn message() -> Text {
-  if needle.notice is some(notice) { return words.notice(game.sewing.puzzle, notice) }
+  if needle.notice is some(notice) { return words.notice(game.sewing, notice) }
   if needle.held is some(held) { return words.holding(game.sewing.puzzle, needle.tool, held) }
   if finale.is_awake and game.next_sleeper() is none {
     return "One unbroken thread, front and back. All five dragons are awake!"

@@ -44,11 +44,17 @@ pub fn holding(puzzle: Puzzle, tool: Tool, stitch: Int) -> Text {
   "The needle is at {end_name(puzzle, stitch)}. Choose a ring {distance} away, counting across and then up or down."
 }
 
-pub fn notice(puzzle: Puzzle, what: Notice) -> Text {
+pub fn notice(sewing: Sewing, what: Notice) -> Text {
+  puzzle = sewing.puzzle
   match what {
     :no_bead(hole) => "No stitch ends at {hole.name()}. Start from a gold bead."
     :no_ring(hole) => "No stitch starts at {hole.name()}. Take the thread to a ring."
     :refused(link, refusal) => why_refused(puzzle, link, refusal)
+    :last_ring(:sewn(link)) => {
+      broken = sewing.broken_clues().first().map(clue => " {broken_clue(sewing, clue)}") else ""
+      "{link_name(puzzle, link)} is sewn, since it was the only one left for that bead.{broken}"
+    }
+    :last_ring(:early_loop(link, stitches)) => "{link_name(puzzle, link)} is the only one left, but it isn't sewn. {why_refused(puzzle, link, :early_loop(stitches))}"
     :hint(:mistake(link), _) =>
       "The stitch from {link_name(puzzle, link)} isn't where the thread went."
     :hint(:wrong_cross(link), _) =>

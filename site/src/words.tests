@@ -5,8 +5,8 @@ test "a hint gives each reason that the other stitches fail" {
   square = Square { corner: Hole { column: 0, row: 0 } }
   obstacles: List<Obstacle> = [:early_loop([0]), :full_square(square), :early_loop([2, 0])]
   rivals = obstacles.map(obstacle => Rival { link: Link { from: 0, to: 2 }, obstacle })
-  expect notice(box(3), :hint(:forced(deduction, rivals), none))
+  expect notice(Sewing(box(3)), :hint(:forced(deduction, rivals), none))
     == "The bead at C1 has only one ring that it can go to. Any other would overfill a square or close a loop early."
-  expect notice(box(3), :hint(:forced(deduction, []), none))
+  expect notice(Sewing(box(3)), :hint(:forced(deduction, []), none))
     .ends_with("Nothing else is free and in reach.")
 }
