@@ -22,6 +22,13 @@ test "the keys are listed, and do nothing while the list is open" {
   expect tab.count(css("dialog")) == 0 and tab.count(css(".turned")) == 0
 }
 
+test "the legend and the list of keys both say that chalk sews a last ring" {
+  tab = open_tab("/")
+  expect tab.has_text(css(".legend"), "only one open ring, that stitch is sewn for you")
+  tab.click("Play with the keyboard")
+  expect tab.has_text(css("dialog"), "A cross that leaves its bead one open ring sews that stitch.")
+}
+
 test "the keys are listed in a desktop window that's zoomed to twice the size" {
   tab = open_tab("/")
   tab.resize(640, 400, pixel_ratio: 2.0)

@@ -32,6 +32,13 @@ pub view Legend() {
         <circle class="ring" cx="28" cy="14" r="6.5"/>
         <path class="cross" d="M22 8l12 12m0 -12l-12 12"/>
       </Rule>
+      <Rule text="When your cross leaves a bead only one open ring, that stitch is sewn for you, unless it would close a loop early.">
+        <circle class="bead" cx="7" cy="14" r="4.5"/>
+        <path class="thread" d="M11.5 15.5L25 20"/>
+        <circle class="ring" cx="29" cy="21" r="4"/>
+        <circle class="ring" cx="29" cy="7" r="4"/>
+        <path class="cross" d="M25 3l8 8m0 -8l-8 8"/>
+      </Rule>
     </ul>
     <button class="link" on.click={@shows_keys = true}>"Play with the keyboard"</button>
   </section>
@@ -53,8 +60,8 @@ view Keys(on.close) {
       "a ring. Delete unpicks the stitch that leaves a hole."
     </p>
     <p>
-      "With the chalk in hand, Enter crosses the stitch out instead, or rubs its cross out. Chalk "
-      "never sews or unpicks."
+      "With the chalk in hand, Enter crosses the stitch out instead, or rubs its cross out. A cross "
+      "that leaves its bead one open ring sews that stitch. Chalk never unpicks."
     </p>
     <shortcuts.Sheet commands={commands.all}/>
     <footer><button on.click={on.close()}>"Close"</button></footer>
