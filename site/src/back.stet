@@ -2,7 +2,7 @@
 import ./cloth { Holes }
 import ./game
 import ./grid { Hole, column_name }
-import ./guides { EarlyLoop, HintMark, Mistake, Reach, Strand }
+import ./guides { EarlyLoop, HintCircle, HintMark, Mistake, Reach, Strand }
 import ./marks { HoleMark, SquareCount, SquareTint }
 import ./needle
 import ./pointer
@@ -22,6 +22,7 @@ pub view Back() {
   >
     <ToolInHand/>
     <polygon class="silhouette" points={game.back.points(game.dragon.outline())}/>
+    <HintCircle/>
     for at, clue in game.sewing.puzzle.clues key at { <SquareTint clue={clue}/> }
     <Holes face={game.back}/>
     <Reach/>

@@ -14,9 +14,9 @@ polyline { fill: none; stroke-linecap: round }
 /* A loop of one stitch lies right under its rival, so it's made wide enough to show. */
 .single .in-front polyline { stroke-width: 0.42; stroke-linecap: butt; stroke-dasharray: 0.14 0.16; stroke-opacity: 0.55 }
 
-/* Only the halo moves, so the circle never fades. */
-.hinted { fill: none; stroke: #0033cc; stroke-width: 0.18 }
-.halo { fill: none; stroke: #5fdcff; stroke-width: 0.38; animation: swell 0.45s 4 alternate }
+/* Only the halo moves, so the circle never fades. It's pale enough for a hole to show against it. */
+.hinted { fill: none; stroke: #0033cc; stroke-width: 0.11 }
+.halo { fill: none; stroke: #5fdcff; stroke-opacity: 0.6; stroke-width: 0.24; animation: swell 0.45s 4 alternate }
 .mistake { opacity: 0.6; stroke: var(--broken); stroke-width: 0.42 }
 
 .overfilled { fill: var(--broken); fill-opacity: 0.25; stroke: var(--broken); stroke-width: 0.08 }
@@ -26,7 +26,7 @@ polyline { fill: none; stroke-linecap: round }
 .arrow path { fill: currentcolor; stroke: var(--linen); stroke-width: 0.04; stroke-linejoin: round }
 
 @keyframes throb { to { opacity: 0.25 } }
-@keyframes swell { to { stroke-width: 0.7 } }
+@keyframes swell { to { stroke-width: 0.44 } }
 
 @media (prefers-reduced-motion: reduce) {
   .loop .closing, .halo { animation: none }

@@ -7,6 +7,9 @@ import ./layout { Point }
 import ./needle
 import ./thread { Link }
 
+// How far a hint's halo reaches from its middle, when it's at rest.
+const halo_edge = 1.14
+
 // Steps are counted across and then down, so the holes at any one distance make a diamond.
 pub view Reach() {
   held = needle.held else return
@@ -31,7 +34,8 @@ pub view Strand() {
 }
 
 pub view EarlyLoop() {
-  some(:refused(link, :early_loop(stitches)) | :last_ring(:early_loop(link, stitches))) = needle.notice else return
+  some(:refused(link, :early_loop(stitches)) | :last_ring(:early_loop(link, stitches))) =
+    needle.notice else return
 
   <g class="loop">
     <Veil/>
@@ -45,6 +49,15 @@ view Veil() {
   <rect class="veil" x="-2" y="-2" width={game.back.size + 3} height={game.back.size + 3}/>
 }
 
+// A veil with a round window for a hint's circle, which lies under it and mustn't fade.
+view VeilAround(middle: Point) {
+  width = game.back.size + 3
+  half_turn = "a{halo_edge} {halo_edge} 0 0 0"
+  window = "m0 {-halo_edge}{half_turn} 0 {2.0 * halo_edge}{half_turn} 0 {-2.0 * halo_edge}z"
+
+  <path class="veil" d="M-2 -2h{width}v{width}h{-width}zM{middle.x} {middle.y}{window}"/>
+}
+
 // This is apart from the other hints' marks, since it goes under its thread.
 pub view Mistake() {
   some(:hint(:mistake(link), _)) = needle.notice else return
@@ -52,17 +65,24 @@ pub view Mistake() {
   <g class="mistake"><Line stitch={game.sewing.puzzle.hidden(link)}/></g>
 }
 
-// Rings the place that a hint is about, and draws the rival that Show why has got to.
+// Rings the place that a hint is about. It goes under the holes and the threads, so it can't hide
+// one. Its dark line runs beyond a square's corner holes, and short of the holes next to a bead.
+pub view HintCircle() {
+  some(:hint(:forced(deduction, _), _)) = needle.notice else return
+  middle = subject_of(deduction)
+
+  <circle class="halo" cx={middle.x} cy={middle.y} r="1.02"/>
+  <circle class="hinted" cx={middle.x} cy={middle.y} r="0.855"/>
+}
+
+// Draws a wrong cross, or the rival that Show why has got to.
 pub view HintMark() {
   some(:hint(shown, _)) = needle.notice else return
 
   if shown is :wrong_cross(link) { <g class="wrong-cross"><Arrow link={link}/></g> }
-  if shown is :forced(deduction, _) {
-    middle = subject_of(deduction)
-    if needle.shown_rival?.obstacle is some(:early_loop(_)) { <Veil/> }
-    <circle class="halo" cx={middle.x} cy={middle.y} r="0.85"/>
-    <circle class="hinted" cx={middle.x} cy={middle.y} r="0.85"/>
-    if needle.shown_rival is some(rival) { <RivalMark rival={rival}/> }
+  if shown is :forced(deduction, _) and needle.shown_rival is some(rival) {
+    if rival.obstacle is :early_loop(_) { <VeilAround middle={subject_of(deduction)}/> }
+    <RivalMark rival={rival}/>
   }
 }
 

@@ -126,12 +126,28 @@ test "the steps are counted as the needle moves" {
   expect tab.texts(css(".too-far text")) == ["5 steps"]
 }
 
-test "a hint's circle is drawn over the threads, and over the veil of a rival's loop" {
+// What's drawn later lies on top, however the halo swells.
+test "a hint's circle is drawn under every hole, square and thread" {
+  (stitches, place) = each(("", `[cx="1.5"][cy="0.5"]`), ("I2 F1", `[cx="3"][cy="0"]`))
+  tab = open_back()
+  sew(tab, [stitches])
+  tab.click("Hint")
+  expect tab.count(css(".halo{place} + .hinted{place}")) == 1
+  expect tab.count(css(".hinted ~ .holes")) == 9 and tab.count(css(".hinted ~ .tint")) == 4
+  expect tab.count(css(".hinted ~ .shadow")) == 17 and tab.count(css(".hinted ~ .hole")) == 17
+  expect tab.count(css(".hinted ~ .sewn")) == (if stitches.is_empty() { 0 } else { 1 })
+}
+
+test "the veil of a rival's loop fades the threads, and has a window for the hint's circle" {
   tab = open_back()
   sew(tab, ["I2 F1", "F1 F3", "A3 E3", "E3 E5", "E5 H4", "I5 I2", "C4 A3"])
   tab.click("Hint")
   tab.click("Show why")
-  expect tab.count(css(".sewn ~ .veil ~ .hinted")) == 1
+  expect tab.count(css(`.halo[cx="5"][cy="8"][r="1.02"] ~ .sewn ~ .veil`)) == 1
+
+  // The window goes the other way round from the veil's edge, which is what leaves it unfilled.
+  expect tab.attribute(css(".veil"), "d")
+    == "M-2 -2h12v12h-12zM5 8m0 -1.14a1.14 1.14 0 0 0 0 2.28a1.14 1.14 0 0 0 0 -2.28z"
 }
 
 // Takes hints until one has a rival whose loop has several stitches. It gives what's sewn by then,
