@@ -36,7 +36,6 @@ pub view Legend() {
         <circle class="bead" cx="7" cy="14" r="4.5"/>
         <path class="thread" d="M11.5 15.5L25 20"/>
         <circle class="ring" cx="29" cy="21" r="4"/>
-        <circle class="ring" cx="29" cy="7" r="4"/>
         <path class="cross" d="M25 3l8 8m0 -8l-8 8"/>
       </Rule>
     </ul>
