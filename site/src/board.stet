@@ -1,8 +1,10 @@
 // All that a player has put on the back: the stitches that are sewn, and those that are crossed out
 // in chalk. Every move goes through here.
+import ./deduction { has_wrong_length, is_in_reach }
 import ./grid { Hole }
 import ./puzzle { Puzzle }
 import ./sewing { Refusal, Sewing }
+import ./soundness { finishes }
 import ./thread { Link }
 
 pub type Board { pub readonly sewing: Sewing, pub readonly crosses: List<Link> }
@@ -105,6 +107,27 @@ pub fn Board.chalk(edit self, link: Link) -> LastRing? {
     }
   }
 
+  // It reports a stitch just when its bead had two open rings, and this cross took the other.
+  claim if succeeds {
+    every last: Link {
+      leaves_only(old self, link, last)
+        == (result is some(:sewn(reported) | :early_loop(reported, _)) and reported == last)
+    }
+  }
+
+  // That stitch is only left unsewn for a real loop, which is given whole.
+  claim if succeeds and result is some(:early_loop(last, stitches)) {
+    @sewing.thread.is_early_loop(stitches, last)
+  }
+
+  // Chalk never unpicks or moves a stitch, and a player who has made no mistake isn't given one.
+  claim (old @sewing.thread).is_part_of(@sewing.thread)
+  claim every answer: Sewing {
+    if finishes(answer, old @sewing) and not @crosses.any(cross => answer.thread.has(cross)) {
+      finishes(answer, @sewing)
+    }
+  }
+
   spec hidden = (old @sewing).puzzle.hidden(link)
   claim succeeds == (@sewing.puzzle.can_reach(link) and not @sewing.thread.has(link))
   claim (fails Refusal.same_hole) == (hidden.start == hidden.end)
@@ -123,15 +146,52 @@ pub fn Board.chalk(edit self, link: Link) -> LastRing? {
   was_open = @open_rings(link.from).has(link.to)
   @crosses.push(link)
   if not was_open { return none }
-  [to] = @open_rings(link.from) else return none
+  open = @open_rings(link.from)
+  prove every ring: Int {
+    open.has(ring) == (ring != link.to and is_open(old self, Link { from: link.from, to: ring }))
+  }
+
+  prove if open.size >= 2 {
+    open[0] != open[1] and open.has(open[0]) and open.has(open[1])
+  }
+
+  [to] = open else return none
   last = Link { from: link.from, to }
+  prove leaves_only(old self, link, last)
+  prove every answer: Sewing {
+    if finishes(answer, old @sewing) and not @crosses.any(cross => answer.thread.has(cross)) {
+      answer.thread.has(last)
+    }
+  } by {
+    if finishes(answer, old @sewing) {
+      soundness.answer_stays_possible(old @sewing, answer, link.from)
+    }
+  }
+
   if @sewing.thread.early_loop(last) is some(stitches) { return :early_loop(last, stitches) }
   @sew(last)
   :sewn(last)
 }
 
+// Whether these are two stitches of one bead, and go to the only rings that are open to it.
+spec fn leaves_only(board: Board, crossed: Link, last: Link) -> Bool {
+  last.from == crossed.from and last.to != crossed.to and every to: Int {
+    is_open(board, Link { from: crossed.from, to }) == (to == crossed.to or to == last.to)
+  }
+}
+
+spec fn is_open(board: Board, link: Link) -> Bool {
+  is_in_reach(board.sewing, link)
+    and not has_wrong_length(board.sewing, link)
+    and not board.crosses.has(link)
+}
+
 // The visible stitches whose rings are open to a bead. Squares and loops have no say.
 fn Board.open_rings(self, from: Int) -> List<Int> {
+  require 0 <= from < @sewing.thread.next.size
+  claim every to: Int { result.has(to) == is_open(self, Link { from, to }) }
+  claim result.all_distinct(to => to)
+
   if @sewing.thread.next[from] is not none { return [] }
   puzzle = @sewing.puzzle
   given = puzzle.given_length(from)

@@ -155,7 +155,7 @@ pub spec fn is_first_reason(sewing: Sewing, link: Link, reason: Obstacle) -> Boo
   }
 }
 
-spec fn has_wrong_length(sewing: Sewing, link: Link) -> Bool {
+pub spec fn has_wrong_length(sewing: Sewing, link: Link) -> Bool {
   sewing.puzzle.given_length(link.from) is some(given)
     and given != sewing.puzzle.hidden(link).length()
 }

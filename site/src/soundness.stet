@@ -85,7 +85,7 @@ proof fn crossings_add_up(sewing: Sewing, answer: Sewing, square: Square, count:
 }
 
 // Nothing rules out the answer's link from a loose end.
-proof fn answer_stays_possible(sewing: Sewing, answer: Sewing, from: Int) {
+pub proof fn answer_stays_possible(sewing: Sewing, answer: Sewing, from: Int) {
   spec size = sewing.thread.next.size
 
   require finishes(answer, sewing) and 0 <= from < size and sewing.thread.next[from] is none
