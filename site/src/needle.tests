@@ -1,8 +1,12 @@
 import test_tabs { BrowserTab, css, wait }
+import ./deduction { possible_links, links_in_reach }
+import ./dragons { Dragon }
 import ./playing {
-  answer, chalk, click_at, click_hole, crossed_from, drag, has_lines, label_of, open_back, point_to,
-  sew, sewn_count, status,
+  answer, chalk, click_at, click_hole, crossed_from, drag, has_lines, label_of, open_back,
+  open_saved, point_to, sew, sewn_count, status,
 }
+import ./sewing { Sewing }
+import ./weaver { weave }
 
 with test_tabs
 
@@ -242,4 +246,24 @@ test "a last ring isn't sewn over another tab's work, or said to be" {
   sew(tab, ["D9 G9"])
   expect status(tab).starts_with("Another tab has changed this puzzle")
   expect sewn_count(tab) == 0 and crossed_from(tab, "D9").is_empty() and tab.is_disabled("Undo")
+}
+
+test "on every dragon, crossing out the last wrong stitch sews just its bead, and rightly" {
+  set_time_limit(120s)
+  dragon = each(Dragon.all)
+  woven = weave(dragon, 1)
+  bare = Sewing(woven.puzzle)
+  wrong =
+    possible_links(bare).last_where(link => not woven.thread.has(link)) else panic("no choice")
+  right = woven.puzzle.hidden(woven.thread.links()[wrong.from])
+  tab = open_saved(
+    dragon,
+    [],
+    crosses: links_in_reach(bare).filter(link => link != wrong and not woven.thread.has(link)),
+  )
+  expect sewn_count(tab) == 0
+  tab.press("c")
+  sew(tab, ["{right.start.name()} {woven.puzzle.hidden(wrong).end.name()}"])
+  expect status(tab).starts_with("{right.start.name()} to {right.end.name()} is sewn")
+  expect sewn_count(tab) == 1
 }
