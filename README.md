@@ -122,8 +122,13 @@ that hold the rules. That the page calls those rightly, and draws what they say,
 - No stitch is ever both sewn and crossed out. That's a claim on the type `Board`, so it holds after
   Undo and a reload too. Restoring sews the same stitches whatever is chalked, and keeps just the
   saved crosses that are within reach and not sewn.
-- Chalking a stitch changes its cross and nothing else, and is refused just when it's out of reach
-  or sewn, with the true reason. Sewing and unpicking change no cross.
+- Chalking a stitch changes its cross and no other, and is refused just when it's out of reach or
+  sewn, with the true reason. Sewing and unpicking change no cross.
+- Chalk sews just when a cross takes its bead from two open rings to one that closes no early loop,
+  and then sews that stitch alone. If it would close one, the whole loop is reported. That the cross
+  and the stitch are one move for Undo is only tested.
+- Chalk never unpicks or moves a stitch, and if every stitch and cross is right, so is what it sews.
+  Crossing out a list of stitches, as Chalk them does, sews nothing.
 - A save replaces only the work that it's told the player saw, keeps every other dragon's, and is
   never refused if that work is still the newest. That the page tells it the truth is only tested.
 - Every stitch that's deduced, or that a hint suggests, is in every answer that the sewing could
@@ -154,9 +159,10 @@ The weaver checks that its answer solves the puzzle, each time, and starts again
 - Which hint is chosen, its wording, and that hints alone get to the answer, from random stitches
   and chalk, and with every stitch crossed out.
 - On every dragon: the stitches, holes and clues that are drawn, long early loops, the replay's
-  order, and sewing by mouse and by finger.
+  order, sewing by mouse and by finger, and a last ring that's sewn on a cloth full of chalk.
 - On one or two dragons: the keys, the messages, switching tools, the chalk and rivals that are
   drawn, two tabs at once, and Undo and saving, which are compared with plain lists.
+- That a hint's circle is drawn under the holes and threads, and that a rival's veil leaves it clear.
 - With every stitch crossed out: that no chalk mark hides another, on any dragon, or covers a
   number, on a phone's Firedrake.
 - That the needle holds only a stitch of this puzzle, that a hint on show is still true, and that
