@@ -102,50 +102,57 @@ A stitch that breaks a clue is allowed, and the clue turns red.
 ## What's proved
 
 `stet prove` proves these for every puzzle and every sequence of moves. They're about the functions
-that hold the rules. That the page calls those rightly, and draws what they say, is only tested.
+that hold the rules, and say nothing of a call that panics or never ends. The page around them is
+only tested: what it passes to them, what it draws and says, what makes one move for Undo, and
+writing to the browser's storage and reading it back.
 
-- No hidden stitch exceeds the reach, no two come up at the same start, and there's never a loop
-  that leaves a stitch out. These are claims on the types `Sewing` and `Thread`, so they hold for
-  restored games too.
-- The needle refuses a stitch only if it would break one of those rules or stay in its own hole, or
-  is crossed out. A refused move changes nothing. The reason that's given is the first that's true
-  of: the same hole, too far, a ring that's taken, an early loop, and a cross. A loop of any size is
-  reported whole, in order.
-- The path that's worked out for a finished thread alternates front and back, has every visible
-  stitch exactly once, is unbroken, and ends where it began.
-- A length is the steps across plus the steps up or down, and a stitch crosses a square just when
-  some point of it is strictly inside. A clue is met just when its number is right, and stitches
-  that are all part of an answer never break one.
-- Restoring the links of a legal game, in any order, gives back that whole game. Restoring any other
-  list sews nothing that isn't in it. Writing the links to the browser and reading them back is only
-  tested.
-- No stitch is ever both sewn and crossed out. That's a claim on the type `Board`, so it holds after
-  Undo and a reload too. Restoring sews the same stitches whatever is chalked, and keeps just the
-  saved crosses that are within reach and not sewn.
-- Chalking a stitch changes its cross and no other, and is refused just when it's out of reach or
-  sewn, with the true reason. Sewing and unpicking change no cross.
-- Chalk sews just when a cross takes its bead from two open rings to one that closes no early loop,
-  and then sews that stitch alone. If it would close one, the whole loop is reported. That the cross
-  and the stitch are one move for Undo is only tested.
-- Chalk never unpicks or moves a stitch, and if every stitch and cross is right, so is what it sews.
-  Crossing out a list of stitches, as Chalk them does, sews nothing.
-- A save replaces only the work that it's told the player saw, keeps every other dragon's, and is
-  never refused if that work is still the newest. That the page tells it the truth is only tested.
-- Every stitch that's deduced, or that a hint suggests, is in every answer that the sewing could
-  still become. A hint points out a mistake just when a stitch isn't in the answer that it's given.
-  If there's none, it points out a cross just when one is on that answer, and otherwise it doesn't
-  depend on the chalk. That anything is deduced at all is only tested.
+### Sewing
+
+- No hidden stitch exceeds the reach, no two come up at the same ring, and no loop leaves a stitch
+  out. No stitch is both sewn and crossed out. All of that holds after Undo and a reload too.
+- The needle refuses a stitch just when it stays in its own hole, is too long, goes to a ring that's
+  taken, closes a loop early or is crossed out. It gives the first of those reasons that's true, and
+  reports a loop whole and in order. A refused move changes nothing.
+- The path that the replay is given alternates front and back, has every visible stitch exactly
+  once, is unbroken, and ends where it began.
+- A length is the steps across plus the steps up or down. A stitch crosses a square just when some
+  point of it is strictly inside.
+- A clue is met just when its number is right. If every stitch is right, no clue is broken.
+
+### Chalk and the last ring
+
+- Chalking a stitch changes its cross and no other. It's refused just when the stitch is out of reach
+  or sewn, with the true reason. Sewing and unpicking change no cross.
+- When a cross takes its bead from two open rings to one, that last stitch is sewn. If it would close
+  a loop early, the whole loop is reported instead. Chalk sews nothing else.
+- Chalk never unpicks or moves a stitch. If every stitch and cross is right, so is what it sews.
+
+### Hints and rivals
+
+- A hint points out a wrong stitch just when there is one. If there's none, it points out a cross on
+  the answer just when there is one. Chalk has no other say in a hint.
+- A stitch that a hint suggests is in the answer, and isn't crossed out. That there's always one to
+  suggest is only tested.
 - A hint's rivals are just those that the rules above describe. Each has the first reason that's
-  true, with the right two lengths, a square that it would overfill, or its whole loop. Putting that
-  into words is only tested.
-- No rival is in the answer, and crossing out a list of stitches crosses out no others, so Chalk
-  them is safe. The stitch that a hint suggests is never one that's crossed out.
-- A woven puzzle has its dragon's visible stitches and reach, and no answer but the one that it was
-  woven with. Reading those stitches from the dragon's list of points is only tested.
-- The weaver's random numbers are seeded by just the puzzle's number and its dragon. What it makes
-  of them is only tested.
+  true, with the right two lengths, a square that it would overfill, or its whole loop.
+- No rival is in the answer. Chalk them crosses out nothing else, and sews nothing.
 
-These say nothing of a call that panics or never ends.
+### Saving
+
+- A game's saved stitches and crosses give back that whole game, if its number gives the same puzzle
+  as before, which is only tested.
+- Opening a save sews nothing that isn't in it, and its crosses have no say in what's sewn. A saved
+  cross is kept just when its stitch is within reach and isn't sewn.
+- A save replaces only the work that the player saw, and keeps every other dragon's. It's never
+  refused if that work is still the newest. This doesn't cover the losses under Limits, such as two
+  tabs that save at the same instant.
+
+### Making puzzles
+
+- Every puzzle has exactly one answer, and has its dragon's visible stitches and reach. Reading those
+  stitches from the dragon's list of points is only tested.
+- The random numbers that make a puzzle are seeded by just its number and its dragon. That doesn't
+  give each number a thread of its own: Hatchling no. 5 and no. 7 have the same one.
 
 ## What's checked as it runs
 
@@ -170,7 +177,8 @@ The weaver checks that its answer solves the puzzle, each time, and starts again
   the page tests.
 - That the hoop fits, on 176 screens from 320 by 320 to 1280 by 1200. On eight, that the panel fits
   and its toolbar and Chalk stay put, from the longest hint to the last dragon, and that a hint's
-  buttons don't move as they're used.
+  buttons don't move as they're used. None of those is a touch screen, where the buttons do
+  move (see REVIEWS.md).
 - Presses on a turning cloth, against a model of its perspective. Page tests see it only at rest.
 
 No test looks at colors, so one would see that a clue is marked as broken, but not that it's red. How
