@@ -1,5 +1,11 @@
+import json
+import random
 import test_tabs { BrowserTab, css }
+import ./dragons { Dragon }
 import ./playing { open_back, sew, sewn_count }
+import ./progress { Progress }
+import ./thread { Link }
+import ./weaver { weave }
 
 with test_tabs
 
@@ -45,5 +51,77 @@ test "once there's room, a move saves what wasn't saved, and keeps another tab's
   for (title, count) in [("Hatchling", 17), ("Wyvern", 3), ("Elder", 1)] {
     tab.click(css(".shelf button", showing: title))
     expect sewn_count(tab) == count
+  }
+}
+
+type Step = sew | other_dragon | fill_or_free | dismiss | reload
+
+const steps: List<Step> = Step.all + [Step.sew, :sew, :sew, :sew, :other_dragon, :fill_or_free]
+const played = [Dragon.serpent, :elder]
+
+// What one tab should have of each of those dragons. Its stitches are in order of their beads.
+data Visit {
+  current: Int = 0,
+  cloths: List<List<Link>> = [[], []],
+  has_lost: List<Bool> = [false, false],
+}
+
+fn show_back_of(tab: BrowserTab, dragon: Dragon) {
+  tab.press_in(css(".shelf button", showing: dragon.title), "enter")
+  if tab.count(css(".turned")) == 0 { tab.press("f") }
+}
+
+test "with two tabs and storage that comes and goes, each move is saved or shown not to be" {
+  set_time_limit(120s)
+  answers = played.map(it => weave(it, 1))
+  tabs = [open_back(), open_back()]
+  for tab in tabs { show_back_of(tab, played[0]) }
+
+  var rng = random.new(each(1..=4))
+  var stored: List<List<Link>> = [[], []], visits = [Visit {}, Visit {}], is_full = false
+  for _ in 0..45 {
+    at = rng.below(2)
+    (tab, current) = (tabs[at], visits[at].current)
+    match steps[rng.below(steps.size)] {
+      :sew => {
+        // The tabs work from opposite ends, so that they make different moves.
+        unsewn =
+          answers[current].thread.links().filter(it => not visits[at].cloths[current].has(it))
+        link = unsewn[at * (unsewn.size - 1)]
+        hidden = answers[current].puzzle.hidden(link)
+        sew(tab, ["{hidden.start.name()} {hidden.end.name()}"])
+        visits[at].cloths[current] = (visits[at].cloths[current] + [link]).sorted_by(it => it.from)
+        visits[at].has_lost = [false, false]
+        for which in 0..2 {
+          if is_full or visits[at].cloths[which] == stored[which] { continue }
+          if visits[1 - at].cloths[which] != stored[which] { visits[1 - at].has_lost[which] = true }
+          stored[which] = visits[at].cloths[which]
+          visits[1 - at].cloths[which] = stored[which]
+        }
+      }
+      :other_dragon => {
+        visits[at].current = 1 - current
+        show_back_of(tab, played[1 - current])
+      }
+      :fill_or_free => {
+        is_full = not is_full
+        for it in tabs { it.set_storage_full(is_full) }
+      }
+      :dismiss => if tab.is_visible("Dismiss") { tab.click("Dismiss") }
+      :reload => {
+        tab.reload()
+        show_back_of(tab, played[current])
+        visits[at] = Visit { current, cloths: stored }
+      }
+    }
+
+    progress = json.decode<Progress>(tabs[0].stored(:local, "progress") else "\{}")
+    expect played.map(it => progress.work_on(it).links) == stored
+    for which, visit in visits {
+      expect sewn_count(tabs[which]) == visit.cloths[visit.current].size
+      expect shows_unsaved(tabs[which]) == (visit.cloths != stored)
+      lost = tabs[which].texts(css(".lost")).join(" ")
+      expect played.map(it => lost.contains(it.title)) == visit.has_lost
+    }
   }
 }
