@@ -84,6 +84,10 @@ A stitch that breaks a clue is allowed, and the clue turns red.
 - A puzzle's number always gives the same puzzle, and a saved game comes back as it was left.
 - If another tab has changed a puzzle since the player saw it, a move isn't saved over that. The
   page catches up, and says that the move wasn't made.
+- A move that can't be saved is still made. A red bar says so, and can't be dismissed, for as long as
+  any work is unsaved. Once there's room, the next move saves it all, and keeps what other tabs saved.
+- If another tab saves a dragon that has unsaved moves here, that tab's work stands. A red bar names
+  the dragon whose moves were lost, until the next move.
 - Undo is cleared by a reload, another dragon, a new puzzle, or another tab's change to the same
   dragon. Play on a different dragon in another tab disturbs nothing.
 - The whole hoop fits on the screen, however a phone is held.
@@ -146,6 +150,9 @@ writing to the browser's storage and reading it back.
 - A save replaces only the work that the player saw, and keeps every other dragon's. It's never
   refused if that work is still the newest. This doesn't cover the losses under Limits, such as two
   tabs that save at the same instant.
+- When a tab catches up with storage, it keeps all the work that's new there. Its own unsaved work is
+  kept too, unless that dragon's has changed in storage, and just then it's reported as lost.
+- A tab counts as saved just when every dragon's work is the same as it last found in storage.
 
 ### Making puzzles
 
@@ -168,7 +175,8 @@ The weaver checks that its answer solves the puzzle, each time, and starts again
 - On every dragon: the stitches, holes and clues that are drawn, long early loops, the replay's
   order, sewing by mouse and by finger, and a last ring that's sewn on a cloth full of chalk.
 - On one or two dragons: the keys, the messages, switching tools, the chalk and rivals that are
-  drawn, two tabs at once, and Undo and saving, which are compared with plain lists.
+  drawn, two tabs at once, and Undo and saving, which are compared with plain lists. So are two
+  tabs whose storage fills and empties at random, and the red bars that they show.
 - That a hint's circle is drawn under the holes and threads, and that a rival's veil leaves it clear.
 - With every stitch crossed out: that no chalk mark hides another, on any dragon, or covers a
   number, on a phone's Firedrake.
@@ -194,9 +202,9 @@ It's all in site/src.
 | The rules | grid, thread, puzzle, sewing, board |
 | Making and solving puzzles | dragons, weaver, deduction, hint |
 | Proofs that never run | crossing, loops, soundness |
-| State | game, progress, needle, pointer, keyboard, commands, finale |
+| State | game, progress, saves, needle, pointer, keyboard, commands, finale |
 | Geometry and wording | layout, aim, compass, rim, silks, words |
-| Views | app, hoop, cloth, front, replay, back, marks, threads, guides, panel, status, shelf, legend |
+| Views | app, hoop, cloth, front, replay, back, marks, threads, guides, panel, status, shelf, legend, warnings |
 
 A saved game has only its puzzle's number. So changing a dragon, the weaver or the deductions changes
 the puzzles under saved games, and pinned.tests is there to notice that.
@@ -206,4 +214,5 @@ have fitted:
 
 - extra/zoomable pans by dragging, and here a drag sews. The browser's own pinch zoom is allowed.
 - widgets/toasts go away by themselves, and a refusal or a hint has to stay while it's thought about.
+  So does the warning of unsaved work.
 - widgets/list_keys moves along a row or a column, and the holes are scattered.

@@ -8,19 +8,19 @@ import ./hint { Hint, hint_for }
 import ./layout { Face, Side }
 import ./needle
 import ./pointer
-import ./progress { Progress, Work }
+import ./progress { Work }
+import ./saves
 import ./sewing { Sewing }
 import ./thread { Link }
 import ./weaver { weave }
 
-live saved = storage.slot("progress", Progress(), on.outside_change: hear_other_tab())
 live last_dragon = storage.slot<Text>("dragon", "")
 
 pub var dragon = Dragon.from_name(@last_dragon.value) else Dragon.hatchling
 pub var side = Side.front
 pub var history = History<Board>.new()
 
-pub live work = @saved.value.work_on(@dragon)
+pub live work = saves.work_on(@dragon)
 
 // The work that this tab's history and needle are about. It tells another tab's change to this
 // dragon from a change to the others.
@@ -37,7 +37,7 @@ pub live back = Face { size: @dragon.size, side: :back }
 
 pub fn next_hint() -> Hint? { hint_for(@board, @answer.thread) }
 
-pub fn was_ever_solved(which: Dragon) -> Bool { @saved.value.work_on(which).was_ever_solved }
+pub fn was_ever_solved(which: Dragon) -> Bool { saves.work_on(which).was_ever_solved }
 
 pub fn show(wanted: Side) {
   pointer.cancel()
@@ -112,7 +112,7 @@ pub fn redo() {
   if @history.redo(edit changed) { keep(changed) }
 }
 
-fn hear_other_tab() {
+pub fn hear_other_tab() {
   if @work != @known_work { forget_moves() }
 }
 
@@ -145,9 +145,10 @@ fn keep(changed: Board) {
 
 // Returns false, and tells the player, if another tab has changed the work since it was seen.
 fn save(seen: Work, changed: Work) -> Bool {
-  which = @dragon
-  if @saved.change(it => it.replace(which, seen, changed)) {
+  if saves.replace(@dragon, seen, changed) {
     @known_work = changed
+    saves.write()
+    if @last_dragon.has_failed { @last_dragon.set(@dragon.name) }
     return true
   }
 

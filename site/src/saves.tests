@@ -54,6 +54,63 @@ test "once there's room, a move saves what wasn't saved, and keeps another tab's
   }
 }
 
+test "the dragon that was chosen while storage was full is saved with the next move" {
+  tab = open_unsaved()
+  tab.click("Wyvern")
+  tab.set_storage_full(false)
+  sew_by_hints(tab, 1)
+  expect not tab.screen().contains("saved")
+  tab.reload()
+  expect tab.texts(css(".tally h2")) == ["Wyvern no. 1"]
+}
+
+test "unsaved work isn't saved over another tab's, even unheard, and the player is told" {
+  tab = open_unsaved()
+  tab.set_storage_full(false)
+  is_elsewhere = each(false, true)
+  if is_elsewhere { show_back_of(tab, :serpent) }
+  tab.store(:local, "progress", `{"works":{"hatchling":{"number":3}}}`, is_heard: false)
+  sew(tab, ["C2 F1"])
+  expect tab.texts(css(".warnings p"))
+    == ["Another tab changed the Hatchling, so your unsaved moves on it are lost."]
+  expect sewn_count(tab) == (if is_elsewhere { 1 } else { 0 })
+  tab.reload()
+  tab.click("Hatchling")
+  expect tab.texts(css(".tally h2")) == ["Hatchling no. 3"] and sewn_count(tab) == 0
+}
+
+test "unsaved work and its Undo outlast making room by clearing all of the storage" {
+  tab = open_unsaved()
+  tab.set_storage_full(false)
+  tab.store(:local, "progress", none, is_heard: each(false, true))
+  sew(tab, ["I5 I2"])
+  tab.press("ctrl+z")
+  tab.press("ctrl+z")
+  expect not shows_unsaved(tab)
+  tab.reload()
+  expect sewn_count(tab) == 1
+}
+
+test "a save that's damaged behind the page's back is put aside before it's replaced" {
+  tab = if each(false, true) { open_unsaved() } else { open_back() }
+  tab.set_storage_full(false)
+  tab.store(:local, "progress", `{"works":{"hatch`, is_heard: each(false, true))
+  sew(tab, ["I5 I2"])
+  expect tab.stored(:local, "progress.unread") == `{"works":{"hatch` and not shows_unsaved(tab)
+}
+
+test "the warning is in view however far a phone has scrolled, and moves nothing" {
+  tab = open_back()
+  tab.resize(320, 568)
+  sew(tab, ["F1 F3"])
+  tab.click("Undo")
+  boxes = tab.bounding_boxes(css(".hoop, .side button"))
+  tab.set_storage_full(true)
+  tab.click("Redo")
+  expect tab.bounding_boxes(css(".hoop, .side button")) == boxes
+  expect tab.bounding_box(css("header")).y < 0.0 and tab.bounding_box(css(".unsaved")).y == 0.0
+}
+
 type Step = sew | other_dragon | fill_or_free | dismiss | reload
 
 const steps: List<Step> = Step.all + [Step.sew, :sew, :sew, :sew, :other_dragon, :fill_or_free]
@@ -120,8 +177,8 @@ test "with two tabs and storage that comes and goes, each move is saved or shown
     for which, visit in visits {
       expect sewn_count(tabs[which]) == visit.cloths[visit.current].size
       expect shows_unsaved(tabs[which]) == (visit.cloths != stored)
-      lost = tabs[which].texts(css(".lost")).join(" ")
-      expect played.map(it => lost.contains(it.title)) == visit.has_lost
+      told = tabs[which].texts(css(".lost")).join(" ")
+      expect played.map(it => told.contains(it.title)) == visit.has_lost
     }
   }
 }
