@@ -1,7 +1,7 @@
 import json
-import test_tabs { BrowserTab, css, open_blank_tab }
+import test_tabs { BrowserTab, css, open_blank_tab, wait }
 import ./dragons { Dragon }
-import ./playing { answer, open_back, sew, status }
+import ./playing { answer, open_back, open_saved, sew, sewn_count, status }
 import ./progress { Progress, Work }
 import ./thread { Link }
 import ./weaver { weave }
@@ -156,5 +156,49 @@ test "a hint's buttons stay put as Show why goes round, and when Chalk them goes
   for button in ["Show why", "Show why", "Show why", "Chalk them"] {
     tab.click(button)
     expect offer_places(tab) == places
+  }
+}
+
+test "after a long hint on a phone, two taps on the edge of Undo undo two moves" {
+  set_time_limit(120s)
+  tab = open_saved(:elder, [], number: 29, has_touch: true)
+  tab.resize(390, 844)
+  for _ in 0..15 {
+    tab.tap("Hint")
+    tab.tap("Sew it for me")
+  }
+
+  place = tab.bounding_box("Undo")
+  tab.tap("Hint")
+  expect tab.bounding_box("Undo") == place
+  side = tab.bounding_box(css(".side"))
+  for _ in 0..2 {
+    tab.finger_down(css(".side"), place.x + 20.0 - side.x, place.y + place.height - 2.0 - side.y)
+    tab.finger_up()
+    wait(600ms)
+  }
+
+  expect tab.texts(css(".tally h2")) == ["Elder no. 29"] and sewn_count(tab) == 13
+}
+
+test "no button moves under a finger for a short hint or a long one, as Show why goes round" {
+  set_time_limit(120s)
+  (width, height) = each((390, 844), (320, 568), (667, 375))
+  links = before_long_hint.map(((from, to)) => Link { from, to })
+  tab = match each("short", "long") {
+    "short" => open_saved(:hatchling, [], has_touch: true)
+    else => open_saved(:elder, links, number: 29, has_touch: true)
+  }
+
+  tab.resize(width, height)
+  places = risky_places(tab)
+  tab.tap("Hint")
+  expect risky_places(tab) == places
+  offers = offer_places(tab)
+  var reasons = Set<Text>()
+  while not reasons.has(status(tab)) {
+    reasons.add(status(tab))
+    tab.tap("Show why")
+    expect risky_places(tab) == places and offer_places(tab) == offers
   }
 }
