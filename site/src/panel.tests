@@ -13,6 +13,9 @@ const screens = [
   (320, 568), (640, 360), (667, 375), (360, 640), (375, 667), (390, 800), (834, 1194), (1280, 800),
 ]
 
+// A touch screen gets larger text and buttons, so each screen is tried with one and without.
+const touch_or_not = [false, true]
+
 // From these stitches, the elder's puzzle 29 gives the longest kind of hint.
 const before_long_hint = [
   (0, 3), (1, 17), (2, 22), (3, 21), (4, 26), (5, 4), (6, 5), (14, 16), (15, 20), (16, 0), (17, 2),
@@ -20,7 +23,7 @@ const before_long_hint = [
 ]
 
 // The hatchling and the serpent each lack one stitch, and the others have been solved before.
-fn open_late_game() -> BrowserTab {
+fn open_late_game(has_touch: Bool = false) -> BrowserTab {
   var progress = Progress()
   for dragon in Dragon.all {
     work = match dragon {
@@ -40,6 +43,7 @@ fn open_late_game() -> BrowserTab {
   tab = open_blank_tab()
   tab.store(:local, "progress", json.encode(progress))
   tab.store(:local, "dragon", `"elder"`)
+  if has_touch { tab.add_touch_screen() }
   tab.visit("/")
   tab
 }
@@ -65,6 +69,9 @@ fn tour_panel(tab: BrowserTab, look: fn()) {
     look()
     tab.click("Sew it for me")
     look()
+    tab.press_in(css("#hole-C2"), "delete")
+    expect status(tab).contains("chalk can't") and tab.is_visible("Sew it again")
+    look()
     tab.click("Flip to the front")
     expect status(tab).ends_with("awake!")
     look()
@@ -83,14 +90,22 @@ test "on a phone held sideways, a solved puzzle's panel stays on the screen" {
   expect panel.x + panel.width <= 667.0
 }
 
+// A message that fills all the room above its buttons may have been cut short.
+fn is_message_whole(tab: BrowserTab) -> Bool {
+  parts = tab.bounding_boxes(css(".note > *"))
+  gaps = 8.0 * F64(parts.size - 1)
+  parts.sum(part => part.height) + gaps < tab.bounding_box(css(".note")).height - 0.1
+}
+
 test "nothing spills out of the screen, the panel or a button, whatever the panel shows" {
   set_time_limit(120s)
   (width, height) = each(screens)
-  tab = open_late_game()
+  tab = open_late_game(has_touch: each(touch_or_not))
   tab.resize(width, height)
   tour_panel(tab, () => {
     expect not tab.overflows_horizontally(css("html, .work, .note, .buttons, .work button"))
     expect tab.bounding_box(css(".work")).width <= tab.bounding_box(css(".side")).width
+    expect is_message_whole(tab)
   })
 }
 
@@ -119,7 +134,7 @@ fn risky_places(tab: BrowserTab) -> List<Int> {
 test "the toolbar and the shelf stay put, so they never come under a click meant for another" {
   set_time_limit(120s)
   (width, height) = each(screens)
-  tab = open_late_game()
+  tab = open_late_game(has_touch: each(touch_or_not))
   tab.resize(width, height)
   places = risky_places(tab)
   tour_panel(tab, () => { expect risky_places(tab) == places })
@@ -128,7 +143,7 @@ test "the toolbar and the shelf stay put, so they never come under a click meant
 test "nor do the longest messages about a last ring move them" {
   set_time_limit(120s)
   (width, height) = each(screens)
-  tab = open_back()
+  tab = open_saved(:hatchling, [], has_touch: each(touch_or_not))
   tab.resize(width, height)
   sew(tab, ["B7 A4", "A3 E3", "E3 E5"])
   tab.press("c")
@@ -137,6 +152,7 @@ test "nor do the longest messages about a last ring move them" {
   expect status(tab).ends_with("but has 2.") and risky_places(tab) == places
   sew(tab, ["F3 I2", "F3 H4", "F3 F6", "F3 C2", "F3 C4"])
   expect status(tab).ends_with("visible stitches.") and risky_places(tab) == places
+  expect is_message_whole(tab)
 }
 
 // Where Sew it for me and Show why are, from the panel's corner.
@@ -149,7 +165,7 @@ fn offer_places(tab: BrowserTab) -> List<(F64, F64)> {
 test "a hint's buttons stay put as Show why goes round, and when Chalk them goes" {
   set_time_limit(120s)
   (width, height) = each(screens)
-  tab = open_late_game()
+  tab = open_late_game(has_touch: each(touch_or_not))
   tab.resize(width, height)
   tab.click("Hint")
   places = offer_places(tab)
