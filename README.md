@@ -91,8 +91,8 @@ A stitch that breaks a clue is allowed, and the clue turns red.
 - Undo is cleared by a reload, another dragon, a new puzzle, or another tab's change to the same
   dragon. Play on a different dragon in another tab disturbs nothing.
 - The whole hoop fits on the screen, however a phone is held.
-- The toolbar, Chalk, a hint's buttons and the row of dragons stay put, so a second click never
-  lands on one by surprise.
+- The toolbar, Chalk, a hint's buttons and the row of dragons stay put, so a second click or tap
+  never lands on one by surprise.
 
 ## Limits
 
@@ -183,10 +183,9 @@ The weaver checks that its answer solves the puzzle, each time, and starts again
 - That the needle holds only a stitch of this puzzle, that a hint on show is still true, and that
   the tab knows which work is on show. These three `tested claim`s are checked after every event of
   the page tests.
-- That the hoop fits, on 176 screens from 320 by 320 to 1280 by 1200. On eight, that the panel fits
-  and its toolbar and Chalk stay put, from the longest hint to the last dragon, and that a hint's
-  buttons don't move as they're used. None of those is a touch screen, where the buttons do
-  move (see REVIEWS.md).
+- That the hoop fits, on 176 screens from 320 by 320 to 1280 by 1200. On eight, with a touch screen
+  and without, that the panel fits, its message is whole, and its toolbar and Chalk stay put, from
+  the longest hint to the last dragon, and that a hint's buttons don't move as they're used.
 - Presses on a turning cloth, against a model of its perspective. Page tests see it only at rest.
 
 No test looks at colors, so one would see that a clue is marked as broken, but not that it's red. How
