@@ -1,8 +1,8 @@
 import test_tabs { BrowserTab, css, open_blank_tab, wait }
 import ./dragons { Dragon }
 import ./playing {
-  click_at, click_hole, drag, label_of, open_back, open_saved, place_on_back, point_to, sewn_count,
-  status,
+  click_at, click_hole, drag, label_of, open_back, open_saved, place_on_back, point_to, sew,
+  sewn_count, status,
 }
 import ./weaver { weave }
 
@@ -194,4 +194,47 @@ test "a finger that's left over from a pinch doesn't end another's press" {
   expect status(tab).starts_with("Drag from")
   tab.finger_up(finger: 3)
   expect status(tab).starts_with("The needle is at F3.")
+}
+
+// Presses whichever side is up, where the middle of F3 to F6 lies on the hatchling's back.
+fn press_cloth(tab: BrowserTab, device: Device, hold: Duration = 0s) {
+  (face, x) = if is_back_up(tab) { (css(".back"), 3.0) } else { (css(".front"), 5.0) }
+  if device == :mouse {
+    tab.point_at(face, x, 3.5)
+    tab.pointer_down()
+  } else {
+    tab.finger_down(face, x, 3.5)
+  }
+
+  wait(hold)
+  if device == :mouse { tab.pointer_up() } else { tab.finger_up() }
+}
+
+fn is_back_up(tab: BrowserTab) -> Bool { tab.count(css(".turned")) == 1 }
+
+test "with reduced motion, a double click on the front only flips it" {
+  tab = open_back()
+  tab.set_reduced_motion(true)
+  sew(tab, ["F3 F6"])
+  tab.reload()
+  press_cloth(tab, :mouse)
+  wait(each(50ms, 200ms, 400ms))
+  press_cloth(tab, :mouse)
+  expect is_back_up(tab) and sewn_count(tab) == 1
+  wait(1s)
+  press_cloth(tab, :mouse)
+  expect sewn_count(tab) == 0
+}
+
+test "with reduced motion, a double tap on a solved dragon leaves it solved" {
+  tab = open_saved(:hatchling, weave(:hatchling, 1).thread.links(), has_touch: true)
+  tab.resize(390, 844)
+  tab.set_reduced_motion(true)
+  tab.reload()
+  press_cloth(tab, :finger)
+  wait(300ms)
+  press_cloth(tab, :finger)
+  expect is_back_up(tab) and sewn_count(tab) == 17
+  tab.reload()
+  expect tab.texts(css(".tally .sewn")) == ["Sewn 17 of 17"]
 }
