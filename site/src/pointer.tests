@@ -196,14 +196,15 @@ test "a finger that's left over from a pinch doesn't end another's press" {
   expect status(tab).starts_with("The needle is at F3.")
 }
 
-// Presses whichever side is up, where the middle of F3 to F6 lies on the hatchling's back.
-fn press_cloth(tab: BrowserTab, device: Device, hold: Duration = 0s) {
+// Presses whichever side is up, in the hatchling's column F. Unless `y` is given, that's the middle
+// of F3 to F6.
+fn press_cloth(tab: BrowserTab, device: Device, y: F64 = 3.5, hold: Duration = 0s) {
   (face, x) = if is_back_up(tab) { (css(".back"), 3.0) } else { (css(".front"), 5.0) }
   if device == :mouse {
-    tab.point_at(face, x, 3.5)
+    tab.point_at(face, x, y)
     tab.pointer_down()
   } else {
-    tab.finger_down(face, x, 3.5)
+    tab.finger_down(face, x, y)
   }
 
   wait(hold)
@@ -237,4 +238,86 @@ test "with reduced motion, a double tap on a solved dragon leaves it solved" {
   expect is_back_up(tab) and sewn_count(tab) == 17
   tab.reload()
   expect tab.texts(css(".tally .sewn")) == ["Sewn 17 of 17"]
+}
+
+fn click_or_tap(tab: BrowserTab, device: Device, target: Str) {
+  if device == :mouse { tab.click(target) } else { tab.tap(target) }
+}
+
+// Each is a click or a tap that brings some cloth into view, by flipping it or by uncovering it.
+type Reveal =
+  | front
+  | flip_to_back
+  | flip_to_front
+  | hint
+  | undo
+  | start_over
+  | other_dragon
+  | replay
+  | slider
+  | cancel
+  | leave
+  | close_keys
+  | dismiss
+
+// Gets the page ready by keys alone, and gives the target to press.
+fn prepare(tab: BrowserTab, way: Reveal) -> Text {
+  if way is :front | :flip_to_back | :hint | :undo | :start_over { tab.press("f") }
+  if way is :replay | :slider { sew(tab, playing.answer) }
+  if way is :cancel | :leave { tab.press_in("New puzzle", "enter") }
+  if way == :close_keys { tab.press_in("Play with the keyboard", "enter") }
+  if way == :dismiss {
+    tab.set_storage_full(true)
+    sew(tab, ["B7 A4"])
+  }
+
+  match way {
+    :front => css(".front")
+    :flip_to_back => "Flip to the back"
+    :flip_to_front => "Flip to the front"
+    :hint => "Hint"
+    :undo => "Undo"
+    :start_over => "Start over"
+    :other_dragon => "Elder"
+    :replay => "Sew it again"
+    :slider => "Follow the thread"
+    :cancel => "Cancel"
+    :leave => "Leave it"
+    :close_keys => "Close"
+    :dismiss => "Dismiss"
+  }
+}
+
+test "whatever click or tap reveals the cloth, presses that start in the next half second do nothing" {
+  set_time_limit(120s)
+  (way, (device, is_reduced)) =
+    (each(Reveal.all), each((Device.mouse, true), (Device.finger, false)))
+  tab = open_saved(:hatchling, [], has_touch: device == :finger)
+  tab.set_reduced_motion(is_reduced)
+  sew(tab, ["F3 F6"])
+  click_or_tap(tab, device, prepare(tab, way))
+
+  // A press on F3 would pick up the needle, or on the front would flip the cloth.
+  before = (is_back_up(tab), status(tab))
+  for hold in [0ms, 100ms] {
+    wait(220ms)
+    press_cloth(tab, device, y: 2.0, hold: hold)
+    expect (is_back_up(tab), status(tab)) == before
+  }
+
+  press_cloth(tab, device, y: 2.0)
+  expect (is_back_up(tab), status(tab)) != before
+}
+
+test "the cloth doesn't wait after a flip by keys, or after a click that reveals nothing" {
+  tab = open_back()
+  tab.set_reduced_motion(true)
+  sew(tab, ["F3 F6"])
+  match each("keys", "click") {
+    "keys" => for _ in 0..2 { tab.press("f") }
+    else => tab.click("Hint")
+  }
+
+  press_cloth(tab, :mouse)
+  expect sewn_count(tab) == 0
 }
