@@ -81,6 +81,8 @@ A stitch that breaks a clue is allowed, and the clue turns red.
 
 - A drag or a tap acts on the hole that's under it. One that starts while the cloth is turning is
   ignored.
+- A press on the cloth does nothing if it starts within half a second of a click or a tap that
+  flipped it, or of closing a dialog or a notice. With reduced motion, the flip isn't animated.
 - A puzzle's number always gives the same puzzle, and a saved game comes back as it was left.
 - If another tab has changed a puzzle since the player saw it, a move isn't saved over that. The
   page catches up, and says that the move wasn't made.
@@ -187,6 +189,8 @@ The weaver checks that its answer solves the puzzle, each time, and starts again
   and without, that the panel fits, its message is whole, and its toolbar and Chalk stay put, from
   the longest hint to the last dragon, and that a hint's buttons don't move as they're used.
 - Presses on a turning cloth, against a model of its perspective. Page tests see it only at rest.
+- That the cloth ignores presses for half a second after each kind of click or tap that flips or
+  uncovers it.
 
 No test looks at colors, so one would see that a clue is marked as broken, but not that it's red. How
 bold a hint's circle and the chalk are has only been judged from screenshots. The page hasn't
@@ -201,7 +205,7 @@ It's all in site/src.
 | The rules | grid, thread, puzzle, sewing, board |
 | Making and solving puzzles | dragons, weaver, deduction, hint |
 | Proofs that never run | crossing, loops, soundness |
-| State | game, progress, saves, needle, pointer, keyboard, commands, finale |
+| State | game, progress, saves, needle, pointer, settling, keyboard, commands, finale |
 | Geometry and wording | layout, aim, compass, rim, silks, words |
 | Views | app, hoop, cloth, front, replay, back, marks, threads, guides, panel, status, shelf, legend, warnings |
 

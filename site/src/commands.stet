@@ -4,6 +4,7 @@ import widgets/shortcuts { Command }
 import ./game
 import ./keyboard
 import ./needle
+import ./settling
 
 pub type Action = flip | hint | switch_tool | put_down | undo | redo
 
@@ -45,7 +46,9 @@ pub fn offer_next_puzzle() {
   if not game.board.is_empty() and not game.is_solved {
     detail =
       "The same dragon gets a different hidden thread, and your stitches and chalk here are lost."
-    if not await dialog.confirm("Leave this puzzle?", detail: detail, accept: "Leave it") { return }
+    is_leaving = await dialog.confirm("Leave this puzzle?", detail: detail, accept: "Leave it")
+    settling.begin()
+    if not is_leaving { return }
   }
 
   game.next_puzzle(asked_about)

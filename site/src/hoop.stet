@@ -3,6 +3,7 @@ import ./back { Back }
 import ./front { Front }
 import ./game
 import ./needle
+import ./settling
 
 pub view Hoop() {
   <div class="hoop" class.turned={game.side == :back}>
@@ -10,7 +11,7 @@ pub view Hoop() {
       class="face face-front"
       role="presentation"
       inert={game.side != :front}
-      on.click={game.flip()}
+      on.click={if not settling.is_click_too_soon { game.flip() }}
     >
       <div class="cloth"><Front dragon={game.dragon}/></div>
     </div>

@@ -2,9 +2,15 @@
 import widgets/dialog
 import widgets/shortcuts
 import ./commands
+import ./settling
 
 pub view Legend() {
   var shows_keys = false
+
+  fn close_keys() {
+    @shows_keys = false
+    settling.begin()
+  }
 
   <section class="legend" aria-label="How to play">
     <ul>
@@ -41,7 +47,7 @@ pub view Legend() {
     </ul>
     <button class="link" on.click={@shows_keys = true}>"Play with the keyboard"</button>
   </section>
-  if @shows_keys { <Keys on.close={@shows_keys = false}/> }
+  if @shows_keys { <Keys on.close={close_keys()}/> }
 }
 
 view Rule(text: Str, children: view()) {

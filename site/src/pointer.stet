@@ -3,6 +3,7 @@ import ./aim
 import ./game
 import ./layout { Point }
 import ./needle
+import ./settling
 
 // A press that strays farther than this is a drag.
 const slack = 0.45
@@ -15,6 +16,8 @@ var press: Press? = none
 pub var position: Point? = none
 
 pub fn down(event: PointerEvent) {
+  if settling.is_under_way { return }
+
   // A second finger is starting a pinch, so the first shouldn't sew anything.
   if @press is some(first) and first.id != event.id { return cancel() }
   origin = game.back.point_under(event) else return
