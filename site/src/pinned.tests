@@ -4,8 +4,9 @@ import codec
 import sha256
 import test_tabs { css }
 import ./dragons { Dragon }
-import ./playing { open_saved, sewn_count }
+import ./playing { crossed_from, label_of, open_saved, sewn_count }
 import ./sewing { Sewing }
+import ./thread { Link }
 import ./weaver { weave }
 
 // All that a saved game depends on. The stitches' order is part of that, but the clues' isn't.
@@ -61,4 +62,18 @@ test "the page weaves those same puzzles under saved games" with test_tabs {
   expect tab.texts(css(".tally h2")) == ["{dragon.title} no. {number}"]
   expect sewn_count(tab) == answer.puzzle.stitches.size and tab.count(css(".front.awake")) == 1
   expect tab.count(css(".count, .length")) == answer.puzzle.clues.size
+}
+
+test "a game that's saved at a number that New puzzle skips still opens" with test_tabs {
+  expect in_full(weave(:hatchling, 73))[2..]
+    == ["15 5 9 8 7 2 10 6 4 11 12 13 14 16 0 1 3", "0:2 10:4 5:4 6:4 7:3 9:2 E3x1 E5x2 H5x0"]
+
+  (stitch, cross) = (Link { from: 1, to: 5 }, Link { from: 0, to: 2 })
+  tab = open_saved(:hatchling, [stitch], number: 73, crosses: [cross])
+  expect tab.texts(css(".tally h2")) == ["Hatchling no. 73"]
+  expect (tab.count(css(".length")), tab.count(css(".count"))) == (6, 3)
+  expect label_of(tab, "F1").contains("sewn to F3") and crossed_from(tab, "C2") == ["F1"]
+  tab.click("New puzzle")
+  tab.click("Leave it")
+  expect tab.texts(css(".tally h2")) == ["Hatchling no. 74"]
 }

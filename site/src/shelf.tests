@@ -1,5 +1,7 @@
 import test_tabs { css, open_tab }
-import ./playing { label_of, open_back, sew, sewn_count, status }
+import ./dragons { Dragon }
+import ./playing { label_of, open_back, open_saved, sew, sewn_count, status }
+import ./weaver { weave }
 
 with test_tabs
 
@@ -50,6 +52,23 @@ test "a new puzzle asks first only if stitches would be lost" {
   expect sewn_count(tab) == 0 and tab.texts(css(".tally h2")) == ["Hatchling no. 2"]
   tab.click("New puzzle")
   expect tab.texts(css(".tally h2")) == ["Hatchling no. 3"]
+}
+
+test "a new puzzle skips a number just when it hides the thread that's being left" {
+  (dragon, number, next) = each(
+    (Dragon.hatchling, 72, 74),
+    (Dragon.hatchling, 196, 198),
+    (Dragon.serpent, 122, 124),
+    (Dragon.hatchling, 1, 2),
+    (Dragon.hatchling, 6, 7),
+    (Dragon.hatchling, 71, 72),
+  )
+  links = weave(dragon, number).thread.links()
+  sewn = each(0, 1, links.size)
+  tab = open_saved(dragon, links[..sewn], number: number)
+  tab.click("New puzzle")
+  if sewn == 1 { tab.click("Leave it") }
+  expect tab.texts(css(".tally h2")) == ["{dragon.title} no. {next}"]
 }
 
 test "two tabs sew the same cloth without losing each other's stitches" {
