@@ -12,7 +12,7 @@ import ./progress { Work }
 import ./saves
 import ./sewing { Sewing }
 import ./thread { Link }
-import ./weaver { weave }
+import ./weaver { next_number, weave }
 
 live last_dragon = storage.slot<Text>("dragon", "")
 
@@ -69,7 +69,8 @@ pub fn next_sleeper() -> Dragon? {
 pub fn next_puzzle(left: Work) {
   forget_moves()
   show(:back)
-  _ = save(left, Work { ..left, number: left.number + 1, links: [], crosses: [] })
+  next = next_number(@dragon, left.number, @answer.thread)
+  _ = save(left, Work { ..left, number: next, links: [], crosses: [] })
 }
 
 // Fails with a Refusal if the stitch would break a rule.

@@ -168,7 +168,9 @@ test "sewing, Undo, new puzzles, changing dragons and reloading agree with plain
       :new_puzzle => {
         tab.click("New puzzle")
         if not is_empty { tab.click("Leave it") }
+        left = weave(dragons[current], cloth.number).thread
         cloth = Cloth { number: cloth.number + 1 }
+        while weave(dragons[current], cloth.number).thread == left { cloth.number += 1 }
         puzzles[current] = weave(dragons[current], cloth.number).puzzle
         memory = Memory {}
       }

@@ -7,7 +7,7 @@ import ./grid { Hole, Square }
 import ./puzzle { Clue, Puzzle }
 import ./sewing { Sewing }
 import ./soundness { finishes }
-import ./thread { Link }
+import ./thread { Link, Thread }
 
 // Returns the puzzle with its answer sewn.
 pub fn weave(dragon: Dragon, number: Int) -> Sewing {
@@ -35,6 +35,14 @@ pub fn weave(dragon: Dragon, number: Int) -> Sewing {
     answer = deduce_from(route.puzzle, needed, dragon.rounds)
     if answer.is_solved() { return answer }
   }
+}
+
+// The first puzzle after `number` that doesn't hide the thread that the player is leaving.
+pub fn next_number(dragon: Dragon, number: Int, left: Thread) -> Int {
+  claim result > number and weave(dragon, result).thread.next != left.next
+  claim every skipped in number + 1..result { weave(dragon, skipped).thread.next == left.next }
+
+  number + 1
 }
 
 // A hidden stitch that ran over another stitch's hole would look as if it stopped there.
