@@ -84,6 +84,7 @@ A stitch that breaks a clue is allowed, and the clue turns red.
 - A press on the cloth does nothing if it starts within half a second of a click or a tap that
   flipped it, or of closing a dialog or a notice. With reduced motion, the flip isn't animated.
 - A puzzle's number always gives the same puzzle, and a saved game comes back as it was left.
+- New puzzle goes to the next higher number whose thread differs from the one that's being left.
 - If another tab has changed a puzzle since the player saw it, a move isn't saved over that. The
   page catches up, and says that the move wasn't made.
 - A move that can't be saved is still made. A red bar says so, and can't be dismissed, for as long as
@@ -100,6 +101,7 @@ A stitch that breaks a clue is allowed, and the clue turns red.
 
 - Start over doesn't ask first. Undo takes it back, but doesn't outlast a reload or a change of
   dragon. Nor does New puzzle ask before it drops a solved thread.
+- New puzzle can bring back an older thread, with other clues: Hatchling no. 7 has no. 5's.
 - Saves are in the browser's local storage. A browser that's killed can lose its last minute of
   moves, and if two tabs save within a few milliseconds, one's move can be lost.
 - All five dragons are saved together, so a damaged save starts all five afresh, and the old text is
@@ -160,8 +162,9 @@ writing to the browser's storage and reading it back.
 
 - Every puzzle has exactly one answer, and has its dragon's visible stitches and reach. Reading those
   stitches from the dragon's list of points is only tested.
-- The random numbers that make a puzzle are seeded by just its number and its dragon. That doesn't
-  give each number a thread of its own: Hatchling no. 5 and no. 7 have the same one.
+- The random numbers that make a puzzle are seeded by just its number and its dragon.
+- The next puzzle has a higher number and another thread, and every number that's skipped has the
+  thread that was left. That there always is a next one is only tested.
 
 ## What's checked as it runs
 

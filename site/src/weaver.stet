@@ -42,7 +42,15 @@ pub fn next_number(dragon: Dragon, number: Int, left: Thread) -> Int {
   claim result > number and weave(dragon, result).thread.next != left.next
   claim every skipped in number + 1..result { weave(dragon, skipped).thread.next == left.next }
 
-  number + 1
+  var next = number + 1
+  while weave(dragon, next).thread == left {
+    invariant next > number
+    invariant every skipped in number + 1..next { weave(dragon, skipped).thread.next == left.next }
+
+    next += 1
+  }
+
+  next
 }
 
 // A hidden stitch that ran over another stitch's hole would look as if it stopped there.
