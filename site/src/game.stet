@@ -12,7 +12,7 @@ import ./progress { Work }
 import ./saves
 import ./sewing { Sewing }
 import ./thread { Link }
-import ./weaver { next_number, weave }
+import ./weaver { Woven }
 
 live last_dragon = storage.slot<Text>("dragon", "")
 
@@ -27,9 +27,17 @@ pub live work = saves.work_on(@dragon)
 var known_work = @work
 tested claim @known_work == @work
 
+// The puzzle that New puzzle last found, which needn't be woven again.
+var found: Woven? = none
+
 // Weaving is slow, so it follows just the number, and not all of the work.
 pub live number: Int = @work.number
-live answer = weave(@dragon, @number)
+live woven: Woven = match @found {
+  some(ready) if ready.dragon == @dragon and ready.number == @number => ready
+  else => Woven(@dragon, @number)
+}
+
+live answer = @woven.answer
 pub live board = Board.restored(@answer.puzzle, @work.links, @work.crosses)
 pub live sewing = @board.sewing
 pub live is_solved = @sewing.is_solved()
@@ -69,8 +77,9 @@ pub fn next_sleeper() -> Dragon? {
 pub fn next_puzzle(left: Work) {
   forget_moves()
   show(:back)
-  next = next_number(@dragon, left.number, @answer.thread)
-  _ = save(left, Work { ..left, number: next, links: [], crosses: [] })
+  next = @woven.next()
+  @found = next
+  _ = save(left, Work { ..left, number: next.number, links: [], crosses: [] })
 }
 
 // Fails with a Refusal if the stitch would break a rule.

@@ -7,7 +7,7 @@ import ./grid { Hole, Square }
 import ./puzzle { Clue, Puzzle }
 import ./sewing { Sewing }
 import ./soundness { finishes }
-import ./thread { Link, Thread }
+import ./thread { Link }
 
 // Returns the puzzle with its answer sewn.
 pub fn weave(dragon: Dragon, number: Int) -> Sewing {
@@ -37,20 +37,30 @@ pub fn weave(dragon: Dragon, number: Int) -> Sewing {
   }
 }
 
-// The first puzzle after `number` that doesn't hide the thread that the player is leaving.
-pub fn next_number(dragon: Dragon, number: Int, left: Thread) -> Int {
-  claim result > number and weave(dragon, result).thread.next != left.next
-  claim every skipped in number + 1..result { weave(dragon, skipped).thread.next == left.next }
+// Weaving is slow, so this keeps a number together with what's woven from it.
+pub type Woven { pub readonly dragon: Dragon, pub readonly number: Int, pub readonly answer: Sewing }
+  claim @answer == weave(@dragon, @number)
 
-  var next = number + 1
-  while weave(dragon, next).thread == left {
-    invariant next > number
-    invariant every skipped in number + 1..next { weave(dragon, skipped).thread.next == left.next }
+pub fn Woven.new(dragon: Dragon, number: Int) -> Woven {
+  Woven { dragon, number, answer: weave(dragon, number) }
+}
 
-    next += 1
+// The first puzzle after this one that hides another thread.
+pub fn Woven.next(self) -> Woven {
+  spec left = weave(@dragon, @number).thread.next
+  claim result.dragon == @dragon and result.number > @number
+  claim weave(@dragon, result.number).thread.next != left
+  claim every skipped in @number..result.number { weave(@dragon, skipped).thread.next == left }
+
+  var later = copy self
+  while later.answer.thread == @answer.thread {
+    invariant later.dragon == @dragon and later.number >= @number
+    invariant every skipped in @number..later.number { weave(@dragon, skipped).thread.next == left }
+
+    later = Woven(@dragon, later.number + 1)
   }
 
-  next
+  later
 }
 
 // A hidden stitch that ran over another stitch's hole would look as if it stopped there.
