@@ -7,7 +7,15 @@ import { withTab } from "./support/chromium.mjs";
 // Each scene goes on from the last, on Hatchling no. 1. A step is a key, or a hole to press Enter
 // on. The selector is what the steps have to bring up.
 const scenes = [
+  ["the front", "", ".hoop:not(.turned)"],
   ["the keyboard's mark", "f ArrowLeft", "#hole-C2:focus-visible"],
+  ["a hint's circle", "h", ".hinted"],
+  ["the needle's reach", "F1", ".diamond"],
+  ["a sewn stitch", "F3", ".back .sewn"],
+  ["a broken clue", "C4 C2", ".length.is-broken"],
+  ["a wrong stitch", "h", ".mistake"],
+  ["an early loop", "E5 E3", ".loop"],
+  ["a cross", "c G7 I7 G7", ".chalking .ring-cross"],
 ];
 
 await withTab(async (send, address) => {
