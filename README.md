@@ -93,6 +93,7 @@ A stitch that breaks a clue is allowed, and the clue turns red.
   the dragon whose moves were lost, until the next move.
 - Undo is cleared by a reload, another dragon, a new puzzle, or another tab's change to the same
   dragon. Play on a different dragon in another tab disturbs nothing.
+- In a high-contrast theme, dark or light, the cloth and all that's on it keep their ordinary colors.
 - The whole hoop fits on the screen, however a phone is held.
 - The toolbar, Chalk, a hint's buttons and the row of dragons stay put, so a second click or tap
   never lands on one by surprise.
@@ -194,8 +195,10 @@ The weaver checks that its answer solves the puzzle, each time, and starts again
 - Presses on a turning cloth, against a model of its perspective. Page tests see it only at rest.
 - That the cloth ignores presses for half a second after each kind of click or tap that flips or
   uncovers it.
+- That forced colors change no pixel of the hatchling's cloth, in nine scenes. Page tests can't force
+  colors, so that's a script in test/, which `stet test --scripts` runs.
 
-No test looks at colors, so one would see that a clue is marked as broken, but not that it's red. How
+No test says what a color should be, so one would see that a clue is marked as broken, but not that it's red. How
 bold a hint's circle and the chalk are has only been judged from screenshots. The page hasn't
 been tried on a real phone, or with a screen reader.
 

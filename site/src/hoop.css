@@ -3,6 +3,9 @@
   aspect-ratio: 1;
   transform-style: preserve-3d;
   transition: transform 0.7s cubic-bezier(0.4, 0.1, 0.2, 1);
+
+  /* A high-contrast theme would repaint the cloth, but not the marks that were chosen to show on it. */
+  forced-color-adjust: none;
 }
 
 .turned { transform: rotateY(-180deg) }
