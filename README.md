@@ -31,7 +31,8 @@ one. Each dragon's work is kept in the browser. The Undo history isn't.
 - A number in a square is how many hidden stitches pass through its inside. Running along an edge or
   touching a corner doesn't count.
 
-A stitch that breaks a clue is allowed, and the clue turns red.
+A stitch that breaks a clue is allowed, and the clue turns red. However many are red, a message names
+just one.
 
 ### Chalk
 
@@ -58,10 +59,11 @@ A stitch that breaks a clue is allowed, and the clue turns red.
 - When the player draws a cross that takes its bead from two open rings to one, the stitch to that
   ring is sewn, right or wrong. No other bead is sewn, and nothing else sets this off: not rubbing
   out, Chalk them, sewing, unpicking or opening a save.
-- The message names the stitch as the only one left, and then any clue that's broken. Chalk stays in
-  hand, and the bead keeps its crosses.
+- The message names the stitch as the only one left. If any clues are broken, it names just one of
+  them, which may not be one that this stitch broke. Chalk stays in hand, and the bead keeps its
+  crosses.
 - The cross and the stitch are one move, for Undo, Redo and saving.
-- If that stitch would close a loop too early, it isn't sewn, since the thread has to be one loop.
+- A last ring that would close a loop too early is left unsewn, since the thread has to be one loop.
   The cross stays, the message says why, and the whole loop is drawn in red.
 
 ### Hints
@@ -101,12 +103,19 @@ A stitch that breaks a clue is allowed, and the clue turns red.
 ## Limits
 
 - Start over doesn't ask first. Undo takes it back, but doesn't outlast a reload or a change of
-  dragon. Nor does New puzzle ask before it drops a solved thread.
+  dragon.
+- New puzzle doesn't ask before it drops a solved thread, and there's no way back to an earlier number.
+- On a phone, Leave it can open under the finger that tapped New puzzle, and take a slow second tap.
 - New puzzle can bring back an older thread, with other clues: Hatchling no. 7 has no. 5's.
-- Saves are in the browser's local storage. A browser that's killed can lose its last minute of
-  moves, and if two tabs save within a few milliseconds, one's move can be lost.
-- All five dragons are saved together, so a damaged save starts all five afresh, and the old text is
-  put aside. The page itself never writes such a save.
+- Saves are in the browser's local storage, so one that's killed can lose its last minute of moves.
+- If two tabs save within a few milliseconds, one's move can be lost, even on different dragons.
+- All five dragons are saved together, so a damaged save starts all five afresh, with no message. The
+  old text is put aside. The page itself never writes such a save.
+- A reload opens the dragon that any tab chose last, which may not be this tab's.
+- In a narrow window, such as 683 by 650, F turns the front up and scrolls it off the screen.
+- In such a window, a refusal's reason can be below the screen until the player scrolls.
+- With the browser's font size at Small, a hint spills out of the panel, and spreads its buttons sideways.
+- The browser's font size doesn't reach hints and refusals, though the headings and the legend grow.
 
 ## What's proved
 
