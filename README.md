@@ -90,7 +90,7 @@ just one.
 - If another tab has changed a puzzle since the player saw it, a move isn't saved over that. The
   page catches up, and says that the move wasn't made.
 - A move that can't be saved is still made. A red bar says so, and can't be dismissed, for as long as
-  any work is unsaved. Once there's room, the next move saves it all, and keeps what other tabs saved.
+  any work is unsaved. Once there's room, the next move saves it all, and keeps other tabs' work.
 - If another tab saves a dragon that has unsaved moves here, that tab's work stands. A red bar names
   the dragon whose moves were lost, until the next move.
 - Undo is cleared by a reload, another dragon, a new puzzle, or another tab's change to the same
@@ -104,7 +104,7 @@ just one.
 
 - Start over doesn't ask first. Undo takes it back, but doesn't outlast a reload or a change of
   dragon.
-- New puzzle doesn't ask before it drops a solved thread, and there's no way back to an earlier number.
+- New puzzle drops a solved thread without asking, and there's no way back to an earlier number.
 - On a phone, Leave it can open under the finger that tapped New puzzle, and take a slow second tap.
 - New puzzle can bring back an older thread, with other clues: Hatchling no. 7 has no. 5's.
 - Saves are in the browser's local storage, so one that's killed can lose its last minute of moves.
@@ -114,7 +114,7 @@ just one.
 - A reload opens the dragon that any tab chose last, which may not be this tab's.
 - In a narrow window, such as 683 by 650, F turns the front up and scrolls it off the screen.
 - In such a window, a refusal's reason can be below the screen until the player scrolls.
-- With the browser's font size at Small, a hint spills out of the panel, and spreads its buttons sideways.
+- With the browser's font size at Small, a hint spills out of the panel and shifts buttons sideways.
 - The browser's font size doesn't reach hints and refusals, though the headings and the legend grow.
 
 ## What's proved
@@ -207,9 +207,9 @@ The weaver checks that its answer solves the puzzle, each time, and starts again
 - That forced colors change no pixel of the hatchling's cloth, in nine scenes. Page tests can't force
   colors, so that's a script in test/, which `stet test --scripts` runs.
 
-No test says what a color should be, so one would see that a clue is marked as broken, but not that it's red. How
-bold a hint's circle and the chalk are has only been judged from screenshots. The page hasn't
-been tried on a real phone, or with a screen reader.
+No test says what a color should be, so one would see that a clue is marked as broken, but not that
+it's red. How bold a hint's circle and the chalk are has only been judged from screenshots. The page
+hasn't been tried on a real phone, or with a screen reader.
 
 ## The code
 

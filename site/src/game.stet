@@ -32,6 +32,7 @@ var found: Woven? = none
 
 // Weaving is slow, so it follows just the number, and not all of the work.
 pub live number: Int = @work.number
+
 live woven: Woven = match @found {
   some(ready) if ready.dragon == @dragon and ready.number == @number => ready
   else => Woven(@dragon, @number)
@@ -158,6 +159,8 @@ fn save(seen: Work, changed: Work) -> Bool {
   if saves.replace(@dragon, seen, changed) {
     @known_work = changed
     saves.write()
+
+    // Storage may have been full when this dragon was chosen, too.
     if @last_dragon.has_failed { @last_dragon.set(@dragon.name) }
     return true
   }

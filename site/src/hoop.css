@@ -4,7 +4,7 @@
   transform-style: preserve-3d;
   transition: transform 0.7s cubic-bezier(0.4, 0.1, 0.2, 1);
 
-  /* A high-contrast theme would repaint the cloth, but not the marks that were chosen to show on it. */
+  /* A high-contrast theme would repaint the cloth, but not the marks that have to show on it. */
   forced-color-adjust: none;
 }
 

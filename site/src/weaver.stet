@@ -38,7 +38,11 @@ pub fn weave(dragon: Dragon, number: Int) -> Sewing {
 }
 
 // Weaving is slow, so this keeps a number together with what's woven from it.
-pub type Woven { pub readonly dragon: Dragon, pub readonly number: Int, pub readonly answer: Sewing }
+pub type Woven {
+  pub readonly dragon: Dragon,
+  pub readonly number: Int,
+  pub readonly answer: Sewing,
+}
   claim @answer == weave(@dragon, @number)
 
 pub fn Woven.new(dragon: Dragon, number: Int) -> Woven {
@@ -53,12 +57,7 @@ pub fn Woven.next(self) -> Woven {
   claim every skipped in @number..result.number { weave(@dragon, skipped).thread.next == left }
 
   var later = copy self
-  while later.answer.thread == @answer.thread {
-    invariant later.dragon == @dragon and later.number >= @number
-    invariant every skipped in @number..later.number { weave(@dragon, skipped).thread.next == left }
-
-    later = Woven(@dragon, later.number + 1)
-  }
+  while later.answer.thread == @answer.thread { later = Woven(@dragon, later.number + 1) }
 
   later
 }
