@@ -1,4 +1,4 @@
-import test_tabs { css, open_tab }
+import test_tabs { css, open_tab, wait }
 import ./dragons { Dragon }
 import ./playing { open_saved, place_on_back }
 import ./weaver { weave }
@@ -12,6 +12,7 @@ test "the cloth flips by its button, or by a click on its front" {
   expect tab.attribute(css(".face-back"), "inert") is none and tab.count(css(".turned")) == 1
   tab.click("Flip to the front")
   expect tab.count(css(".turned")) == 0
+  wait(510ms)
   tab.click(css(".face-front"))
   expect tab.count(css(".turned")) == 1
 }
