@@ -1,4 +1,4 @@
-import test_tabs { BrowserTab, css, open_blank_tab, wait }
+import test_tabs { BrowserTab, css, open_blank_tab, open_tab, wait }
 import ./dragons { Dragon }
 import ./playing {
   click_at, click_hole, drag, label_of, open_back, open_saved, place_on_back, point_to, sew,
@@ -320,4 +320,25 @@ test "the cloth doesn't wait after a flip by keys, or after a click that reveals
 
   press_cloth(tab, :mouse)
   expect sewn_count(tab) == 0
+}
+
+test "closing a dialog by Escape starts the wait too" {
+  tab = open_back()
+  sew(tab, ["F3 F6"])
+  tab.click(each("Play with the keyboard", "New puzzle"))
+  tab.press("escape")
+  wait(300ms)
+  press_cloth(tab, :mouse)
+  expect tab.count(css("dialog")) == 0 and sewn_count(tab) == 1
+  wait(1s)
+  press_cloth(tab, :mouse)
+  expect sewn_count(tab) == 0
+}
+
+test "keys never wait, even just after a click has flipped the cloth" {
+  tab = open_tab("/")
+  tab.set_reduced_motion(true)
+  press_cloth(tab, :mouse)
+  sew(tab, ["F1 F3"])
+  expect label_of(tab, "F1").contains("sewn to F3")
 }

@@ -2,7 +2,7 @@ import json
 import random
 import test_tabs { BrowserTab, css }
 import ./dragons { Dragon }
-import ./playing { open_back, sew, sewn_count }
+import ./playing { chalk, crossed_from, label_of, open_back, sew, sewn_count, status }
 import ./progress { Progress }
 import ./thread { Link }
 import ./weaver { weave }
@@ -31,6 +31,58 @@ test "unsaved work is still shown as that once the notice is dismissed" {
   tab = open_unsaved()
   tab.click("Dismiss")
   expect shows_unsaved(tab)
+}
+
+test "a last ring that can't be saved is still sewn, and undoing it leaves nothing unsaved" {
+  tab = open_back()
+  sew(tab, ["F1 F3"])
+  tab.set_storage_full(true)
+  tab.press("c")
+  sew(tab, ["D9 G9"])
+  expect status(tab) == "D9 to B7 is sewn, since it was the only one left for that bead."
+  expect sewn_count(tab) == 2
+  expect tab.texts(css(".warnings p")) == ["Moves not saved: storage was full or blocked."]
+  tab.click("Undo")
+  expect label_of(tab, "D9").starts_with("D9, bead,") and crossed_from(tab, "D9").is_empty()
+  expect tab.count(css(".warnings p")) == 0
+}
+
+test "Chalk them that can't be saved still crosses out, and keeps its place in Show why" {
+  tab = open_back()
+  sew(tab, ["I2 F1"])
+  tab.set_storage_full(true)
+  for button in ["Hint", "Show why", "Show why", "Chalk them"] { tab.click(button) }
+  expect crossed_from(tab, "F1") == ["C2", "E3", "I2"] and shows_unsaved(tab)
+  expect status(tab)
+    == "The bead at F1 has only one ring that it can go to. F1 to E3 is 3 steps, where the bead says 2. (2 of 3)"
+}
+
+test "the bar about lost moves stays until the next move that's made, on any dragon" {
+  tab = open_unsaved()
+  tab.click("Dismiss")
+  tab.set_storage_full(false)
+  sew(open_back(), ["I5 I2"])
+  expect label_of(tab, "F1").contains("sewn to F3") and label_of(tab, "I5").contains("sewn to I2")
+  expect sewn_count(tab) == 2 and tab.is_disabled("Undo")
+
+  told = "Another tab changed the Hatchling, so your unsaved moves on it are lost."
+  expect tab.texts(css(".warnings p")) == [told]
+  sew(tab, ["F3 G7"])
+  expect status(tab).starts_with("G7 is 5 steps away") and tab.texts(css(".warnings p")) == [told]
+  tab.click("Elder")
+  expect tab.texts(css(".warnings p")) == [told]
+  sew_by_hints(tab, 1)
+  expect tab.count(css(".warnings p")) == 0
+}
+
+test "the page writes just this text, so that its saves keep their format" {
+  tab = open_back()
+  sew(tab, ["F1 F3"])
+  chalk(tab, ["F1 E3"])
+  tab.click("Elder")
+  expect tab.stored(:local, "progress")
+    == `{"works":{"hatchling":{"number":1,"links":[{"from":1,"to":5}],"crosses":[{"from":1,"to":3}],"was_ever_solved":false}}}`
+  expect tab.stored(:local, "dragon") == `"elder"`
 }
 
 test "once there's room, a move saves what wasn't saved, and keeps another tab's work" {

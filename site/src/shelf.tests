@@ -1,4 +1,4 @@
-import test_tabs { css, open_tab }
+import test_tabs { BrowserTab, css, open_tab }
 import ./dragons { Dragon }
 import ./playing { label_of, open_back, open_saved, sew, sewn_count, status }
 import ./weaver { weave }
@@ -69,6 +69,43 @@ test "a new puzzle skips a number just when it hides the thread that's being lef
   tab.click("New puzzle")
   if sewn == 1 { tab.click("Leave it") }
   expect tab.texts(css(".tally h2")) == ["{dragon.title} no. {next}"]
+}
+
+// Whether the page shows this puzzle's number, and all of its clues and no others.
+fn shows_puzzle(tab: BrowserTab, dragon: Dragon, number: Int) -> Bool {
+  puzzle = weave(dragon, number).puzzle
+  tab.texts(css(".tally h2")) == ["{dragon.title} no. {number}"]
+    and tab.count(css(".count, .length")) == puzzle.clues.size
+    and puzzle.clues.all(clue => match clue {
+      :length(from, steps) =>
+        tab.texts(css("#hole-{puzzle.stitches[from].end.name()} .length")) == ["{steps}"]
+      :crossings(square, count) => {
+        (x, y) = (dragon.size - 2 - square.corner.column, square.corner.row)
+        tab.texts(css(".count[x='{x}.5'][y='{y}.5']")) == ["{count}"]
+      }
+    })
+}
+
+test "a new puzzle is just its own dragon's, and has the same clues later" {
+  set_time_limit(120s)
+  tab = open_back()
+  tab.click("New puzzle")
+  expect shows_puzzle(tab, :hatchling, 2)
+  tab.click("Elder")
+  tab.click("Flip to the back")
+  expect shows_puzzle(tab, :elder, 1)
+  tab.click("New puzzle")
+  expect shows_puzzle(tab, :elder, 2)
+  tab.click("Hatchling")
+  tab.click("Flip to the back")
+  expect shows_puzzle(tab, :hatchling, 2)
+
+  tab.reload()
+  for dragon in [Dragon.hatchling, :elder] {
+    tab.click(dragon.title)
+    tab.click("Flip to the back")
+    expect shows_puzzle(tab, dragon, 2)
+  }
 }
 
 test "two tabs sew the same cloth without losing each other's stitches" {
