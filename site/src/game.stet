@@ -97,15 +97,15 @@ pub fn unpick(from: Int) {
 }
 
 // Crosses a stitch out, or rubs its cross out. Fails with a Refusal if it's sewn or out of reach.
-// A stitch that the cross sews is part of the same move.
+// A stitch that the cross sews is part of the same move. A move that isn't made has no last ring.
 pub fn chalk(link: Link) -> LastRing? {
   var changed = copy @board
   last = changed.chalk(link)
-  make_move(changed)
-  last
+  if make_move(changed) { last } else { none }
 }
 
-pub fn cross_out_all(links: [Link]) {
+// Returns whether the move was made.
+pub fn cross_out_all(links: [Link]) -> Bool {
   var changed = copy @board
   changed.cross_out_all(links)
   make_move(changed)
@@ -135,23 +135,25 @@ fn forget_moves() {
   @known_work = @work
 }
 
-fn make_move(changed: Board) {
+fn make_move(changed: Board) -> ignorable Bool {
   if changed != @board { @history.record(@board) }
   keep(changed)
 }
 
-// Stitches and chalk only change on the back, so that's turned up for the player to see.
-fn keep(changed: Board) {
+// Stitches and chalk only change on the back, so that's turned up for the player to see. Returns
+// whether the move was made.
+fn keep(changed: Board) -> ignorable Bool {
   show(:back)
   is_only_chalk = changed.sewing == @sewing and changed.crosses != @board.crosses
-  is_kept = save(@work, Work {
+  is_made = save(@work, Work {
     ..@work,
     links: changed.sewing.thread.links(),
     crosses: changed.crosses,
     was_ever_solved: @work.was_ever_solved or changed.sewing.is_solved(),
   })
 
-  if is_kept and changed.sewing.is_solved() and not is_only_chalk { finale.begin() }
+  if is_made and changed.sewing.is_solved() and not is_only_chalk { finale.begin() }
+  is_made
 }
 
 // Returns false, and tells the player, if another tab has changed the work since it was seen.

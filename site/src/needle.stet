@@ -75,10 +75,7 @@ pub fn try_link(using: Tool, link: Link) {
 }
 
 fn draw_chalk(link: Link) {
-  last = game.chalk(link) else return
-
-  // If another tab got there first, nothing was sewn, and the notice says so.
-  if @notice is none { @notice = Notice.last_ring(last) }
+  if game.chalk(link) is some(last) { @notice = Notice.last_ring(last) }
 }
 
 // Chalk never unpicks.
@@ -102,13 +99,15 @@ pub fn show_why() {
   @notice = Notice.hint(shown, why.map(at => (at + 1) % rivals.size) else 0)
 }
 
-pub fn chalk_rivals() {
+// Returns whether the move was made.
+pub fn chalk_rivals() -> Bool {
   shown = copy @notice
-  some(:hint(:forced(_, rivals), _)) = shown else return
-  game.cross_out_all(rivals.map(rival => rival.link))
+  some(:hint(:forced(_, rivals), _)) = shown else return false
+  if not game.cross_out_all(rivals.map(rival => rival.link)) { return false }
 
-  // The move put the hint away. It's still true, unless another tab got there first.
-  if @notice is none { @notice = shown }
+  // Every move puts a hint away, but this one leaves it true.
+  @notice = shown
+  true
 }
 
 // The last move wasn't made, since another tab had got there first.

@@ -53,8 +53,7 @@ view HintButtons(shown: Hint) {
 
 // The button goes, so it hands the focus on.
 fn chalk_rivals() {
-  needle.chalk_rivals()
-  if needle.notice is some(:hint(_, _)) { Window.focus("show-why") }
+  if needle.chalk_rivals() { Window.focus("show-why") }
 }
 
 fn message() -> Text {
