@@ -1,5 +1,4 @@
 // The puzzle that's in the hoop, and what has been sewn and chalked in it.
-import storage
 import extra/undo { History }
 import ./board { Board, LastRing }
 import ./dragons { Dragon }
@@ -14,9 +13,7 @@ import ./sewing { Sewing }
 import ./thread { Link }
 import ./weaver { Woven }
 
-live last_dragon = storage.slot<Text>("dragon", "")
-
-pub var dragon = Dragon.from_name(@last_dragon.value) else Dragon.hatchling
+pub var dragon = saves.last_choice()
 pub var side = Side.front
 pub var history = History<Board>.new()
 
@@ -64,7 +61,7 @@ pub fn choose(chosen: Dragon) {
   @dragon = chosen
   forget_moves()
   show(:front)
-  @last_dragon.set(chosen.name)
+  saves.save_choice(chosen)
 }
 
 // The next dragon that has never been solved, going round to the first after the last.
@@ -80,20 +77,20 @@ pub fn next_puzzle(left: Work) {
   show(:back)
   next = @woven.next()
   @found = next
-  _ = save(left, Work { ..left, number: next.number, links: [], crosses: [] })
+  change_work(left, Work { ..left, number: next.number, links: [], crosses: [] })
 }
 
 // Fails with a Refusal if the stitch would break a rule.
 pub fn sew(link: Link) {
   var changed = copy @board
   changed.sew(link)
-  make_move(changed)
+  change_board_with_undo(changed)
 }
 
 pub fn unpick(from: Int) {
   var changed = copy @board
   changed.unpick(from)
-  make_move(changed)
+  change_board_with_undo(changed)
 }
 
 // Crosses a stitch out, or rubs its cross out. Fails with a Refusal if it's sewn or out of reach.
@@ -101,29 +98,30 @@ pub fn unpick(from: Int) {
 pub fn chalk(link: Link) -> LastRing? {
   var changed = copy @board
   last = changed.chalk(link)
-  if make_move(changed) { last } else { none }
+  if change_board_with_undo(changed) { last } else { none }
 }
 
 // Returns whether the move was made.
 pub fn cross_out_all(links: [Link]) -> Bool {
   var changed = copy @board
   changed.cross_out_all(links)
-  make_move(changed)
+  change_board_with_undo(changed)
 }
 
-pub fn start_over() { make_move(Board(Sewing(@answer.puzzle))) }
+pub fn start_over() { change_board_with_undo(Board(Sewing(@answer.puzzle))) }
 
 pub fn undo() {
   var changed = copy @board
-  if @history.undo(edit changed) { keep(changed) }
+  if @history.undo(edit changed) { change_board(changed) }
 }
 
 pub fn redo() {
   var changed = copy @board
-  if @history.redo(edit changed) { keep(changed) }
+  if @history.redo(edit changed) { change_board(changed) }
 }
 
-pub fn hear_other_tab() {
+// Some tab has saved, which may be this one.
+pub fn hear_saved_work() {
   if @work != @known_work { forget_moves() }
 }
 
@@ -135,17 +133,17 @@ fn forget_moves() {
   @known_work = @work
 }
 
-fn make_move(changed: Board) -> ignorable Bool {
+fn change_board_with_undo(changed: Board) -> ignorable Bool {
   if changed != @board { @history.record(@board) }
-  keep(changed)
+  change_board(changed)
 }
 
 // Stitches and chalk only change on the back, so that's turned up for the player to see. Returns
 // whether the move was made.
-fn keep(changed: Board) -> ignorable Bool {
+fn change_board(changed: Board) -> ignorable Bool {
   show(:back)
   is_only_chalk = changed.sewing == @sewing and changed.crosses != @board.crosses
-  is_made = save(@work, Work {
+  is_made = change_work(@work, Work {
     ..@work,
     links: changed.sewing.thread.links(),
     crosses: changed.crosses,
@@ -156,14 +154,11 @@ fn keep(changed: Board) -> ignorable Bool {
   is_made
 }
 
-// Returns false, and tells the player, if another tab has changed the work since it was seen.
-fn save(seen: Work, changed: Work) -> Bool {
-  if saves.replace(@dragon, seen, changed) {
+// Every move ends here, and so does a new puzzle. It's made, and saved if there's room, unless
+// another tab has changed the work since it was seen. Then this tells the player, and returns false.
+fn change_work(seen: Work, changed: Work) -> ignorable Bool {
+  if saves.save_work(@dragon, seen, changed) {
     @known_work = changed
-    saves.write()
-
-    // Storage may have been full when this dragon was chosen, too.
-    if @last_dragon.has_failed { @last_dragon.set(@dragon.name) }
     return true
   }
 

@@ -37,7 +37,7 @@ fn open_late_game(has_touch: Bool = false) -> BrowserTab {
       else => Work { was_ever_solved: true }
     }
 
-    expect progress.replace(dragon, Work {}, work)
+    expect progress.set_unless_overtaken(dragon, Work {}, work)
   }
 
   tab = open_blank_tab()

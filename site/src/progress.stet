@@ -13,7 +13,7 @@ pub data Work {
   was_ever_solved: Bool = false,
 }
 
-// Each dragon's work is under its name. It's private, so that every save goes through `replace`.
+// Each dragon's work is under its name. It's private, so that there's only one way to change it.
 pub type Progress { works: Map<Text, Work> = Map() }
 
 Work is Json
@@ -23,9 +23,9 @@ pub fn Progress.new() -> Progress { Progress {} }
 
 pub fn Progress.work_on(self, dragon: Dragon) -> Work { @works.get(dragon.name) else Work {} }
 
-// Saves a change that the player made to the work that they'd `seen`. It returns false, and saves
-// nothing, if another tab has changed that work since.
-pub fn Progress.replace(edit self, dragon: Dragon, seen: Work, changed: Work) -> Bool {
+// Takes in a change that the player made to the work that they'd `seen`. It returns false, and
+// changes nothing, if another tab has changed that work since.
+pub fn Progress.set_unless_overtaken(edit self, dragon: Dragon, seen: Work, changed: Work) -> Bool {
   // The only work that's ever lost is what the player was looking at.
   claim every name, work in old @works {
     @works.get(name) == work or (name == dragon.name and work == seen)
@@ -51,7 +51,8 @@ pub fn Draft.is_saved(self) -> Bool {
   Dragon.all.all(dragon => @shown.work_on(dragon) == @stored.work_on(dragon))
 }
 
-pub fn Draft.replace(edit self, dragon: Dragon, seen: Work, changed: Work) -> Bool {
+// Changes what's shown, which leaves it unsaved until `catch_up` finds it in storage.
+pub fn Draft.show_unless_overtaken(edit self, dragon: Dragon, seen: Work, changed: Work) -> Bool {
   claim identical(@stored, old @stored)
   claim result == ((old @shown.works.get(dragon.name) else seen) == seen)
   claim every other: Dragon {
@@ -59,7 +60,7 @@ pub fn Draft.replace(edit self, dragon: Dragon, seen: Work, changed: Work) -> Bo
       == (if result and other == dragon { changed } else { old @shown.work_on(other) })
   }
 
-  @shown.replace(dragon, seen, changed)
+  @shown.set_unless_overtaken(dragon, seen, changed)
 }
 
 // Takes in what storage holds now, and puts the unsaved work back on top of it. Returns the dragons
@@ -111,7 +112,7 @@ pub fn Draft.catch_up(edit self, newest: Progress) -> List<Dragon> {
 
     (seen, mine) = (@stored.work_on(dragon), @shown.work_on(dragon))
     if mine == seen or mine == newest.work_on(dragon) { continue }
-    if not merged.replace(dragon, seen, mine) { lost.push(dragon) }
+    if not merged.set_unless_overtaken(dragon, seen, mine) { lost.push(dragon) }
   }
 
   self = Draft { shown: merged, stored: newest }
