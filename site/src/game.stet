@@ -5,13 +5,13 @@ import ./dragons { Dragon }
 import ./finale
 import ./hint { Hint, hint_for }
 import ./layout { Face, Side }
+import ./loom
 import ./needle
 import ./pointer
 import ./progress { Work }
 import ./saves
 import ./sewing { Sewing }
 import ./thread { Link }
-import ./weaver { Woven }
 
 pub var dragon = saves.last_choice()
 pub var side = Side.front
@@ -24,24 +24,15 @@ pub live work = saves.work_on(@dragon)
 var known_work = @work
 tested claim @known_work == @work
 
-// The puzzle that New puzzle last found, which needn't be woven again.
-var found: Woven? = none
-
-// Weaving is slow, so it follows just the number, and not all of the work.
+// The loom follows this, and not all of the work, so that a move doesn't set it weaving.
 pub live number: Int = @work.number
 
-live woven: Woven = match @found {
-  some(ready) if ready.dragon == @dragon and ready.number == @number => ready
-  else => Woven(@dragon, @number)
-}
-
-live answer = @woven.answer
-pub live board = Board.restored(@answer.puzzle, @work.links, @work.crosses)
+pub live board = Board.restored(loom.answer.puzzle, @work.links, @work.crosses)
 pub live sewing = @board.sewing
 pub live is_solved = @sewing.is_solved()
 pub live back = Face { size: @dragon.size, side: :back }
 
-pub fn next_hint() -> Hint? { hint_for(@board, @answer.thread) }
+pub fn next_hint() -> Hint? { hint_for(@board, loom.answer.thread) }
 
 pub fn was_ever_solved(which: Dragon) -> Bool { saves.work_on(which).was_ever_solved }
 
@@ -75,9 +66,7 @@ pub fn next_sleeper() -> Dragon? {
 pub fn next_puzzle(left: Work) {
   forget_moves()
   show(:back)
-  next = @woven.next()
-  @found = next
-  change_work(left, Work { ..left, number: next.number, links: [], crosses: [] })
+  change_work(left, Work { ..left, number: loom.weave_next(), links: [], crosses: [] })
 }
 
 // Fails with a Refusal if the stitch would break a rule.
@@ -108,7 +97,7 @@ pub fn cross_out_all(links: [Link]) -> Bool {
   change_board_with_undo(changed)
 }
 
-pub fn start_over() { change_board_with_undo(Board(Sewing(@answer.puzzle))) }
+pub fn start_over() { change_board_with_undo(Board(Sewing(loom.answer.puzzle))) }
 
 pub fn undo() {
   var changed = copy @board
