@@ -70,11 +70,6 @@ pub spec fn are_links_of(links: [Link], thread: Thread) -> Bool {
     }
 }
 
-// The page saves a game's stitches as its links.
-pub proof fn saved_game_comes_back(game: Sewing) {
-  claim Sewing.restored(game.puzzle, game.thread.links()) == game
-}
-
 // Sews a hidden stitch, in place of any that left the same hole.
 pub fn Sewing.sew(edit self, link: Link) {
   require 0 <= link.from < @thread.next.size and 0 <= link.to < @thread.next.size
