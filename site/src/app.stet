@@ -8,23 +8,21 @@ import ./settling
 import ./shelf { Shelf }
 import ./warnings { Warnings }
 
+// No question is asked in a way that skips the half-second wait.
+claim never uses dialog.confirm except [settling.confirm]
+
 view Page() {
-  <main
-    class="dark"
-    on.keydown={commands.hear(event)}
-    on.pointerdown={settling.hear_press()}
-    on.pointerup={settling.hear_release()}
-  >
+  <settling.Main class="dark" on.keydown={commands.hear(event)}>
     <Materials/>
     <Warnings/>
     <header>
       <h1>"The Back of the Dragon"</h1>
       <p>"One gold thread sewed this dragon. Work out where it went behind the cloth."</p>
     </header>
-    <div class="table" role="presentation" on.click={settling.hear_click()}><Hoop/></div>
-    <div class="side" role="presentation" on.click={settling.hear_click()}>
-      <Panel/><Shelf/><Legend/>
-    </div>
+    <settling.Controls>
+      <div class="table"><Hoop/></div>
+      <div class="side"><Panel/><Shelf/><Legend/></div>
+    </settling.Controls>
     <dialog.ConfirmDialog/>
-  </main>
+  </settling.Main>
 }

@@ -1,5 +1,4 @@
 // What the buttons and the keyboard shortcuts do.
-import widgets/dialog
 import widgets/shortcuts { Command }
 import ./game
 import ./keyboard
@@ -46,9 +45,7 @@ pub fn offer_next_puzzle() {
   if not game.board.is_empty() and not game.is_solved {
     detail =
       "The same dragon gets a different hidden thread, and your stitches and chalk here are lost."
-    is_leaving = await dialog.confirm("Leave this puzzle?", detail: detail, accept: "Leave it")
-    settling.begin()
-    if not is_leaving { return }
+    if not await settling.confirm("Leave this puzzle?", detail, accept: "Leave it") { return }
   }
 
   game.next_puzzle(asked_about)

@@ -144,7 +144,8 @@ fn change_board(changed: Board) -> ignorable Bool {
 }
 
 // Every move ends here, and so does a new puzzle. It's made, and saved if there's room, unless
-// another tab has changed the work since it was seen. Then this tells the player, and returns false.
+// another tab has changed the work since it was seen. Then this tells the player, and returns
+// false.
 fn change_work(seen: Work, changed: Work) -> ignorable Bool {
   if saves.save_work(@dragon, seen, changed) {
     @known_work = changed

@@ -11,7 +11,7 @@ pub view Hoop() {
       class="face face-front"
       role="presentation"
       inert={game.side != :front}
-      on.click={if not settling.is_click_too_soon { game.flip() }}
+      on.click={if not settling.is_too_soon(:click) { game.flip() }}
     >
       <div class="cloth"><Front dragon={game.dragon}/></div>
     </div>

@@ -1,16 +1,10 @@
 // The rules, each beside the mark that it's about.
-import widgets/dialog
 import widgets/shortcuts
 import ./commands
 import ./settling
 
 pub view Legend() {
   var shows_keys = false
-
-  fn close_keys() {
-    @shows_keys = false
-    settling.begin()
-  }
 
   <section class="legend" aria-label="How to play">
     <ul>
@@ -47,7 +41,7 @@ pub view Legend() {
     </ul>
     <button class="link" on.click={@shows_keys = true}>"Play with the keyboard"</button>
   </section>
-  if @shows_keys { <Keys on.close={close_keys()}/> }
+  if @shows_keys { <Keys on.close={@shows_keys = false}/> }
 }
 
 view Rule(text: Str, children: view()) {
@@ -58,7 +52,7 @@ view Rule(text: Str, children: view()) {
 }
 
 view Keys(on.close) {
-  <dialog.Dialog aria-label="Keys" on.close={on.close()}>
+  <settling.Dialog label="Keys" on.close={on.close()}>
     <h2>"Keys"</h2>
     <p>
       "On the back, the arrows move from hole to hole. Enter picks up a bead, and then sews it to "
@@ -70,5 +64,5 @@ view Keys(on.close) {
     </p>
     <shortcuts.Sheet commands={commands.all}/>
     <footer><button on.click={on.close()}>"Close"</button></footer>
-  </dialog.Dialog>
+  </settling.Dialog>
 }

@@ -16,7 +16,7 @@ var press: Press? = none
 pub var position: Point? = none
 
 pub fn down(event: PointerEvent) {
-  if settling.is_under_way { return }
+  if settling.is_too_soon(:press) { return }
 
   // A second finger is starting a pinch, so the first shouldn't sew anything.
   if @press is some(first) and first.id != event.id { return cancel() }
