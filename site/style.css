@@ -4,7 +4,15 @@
 
 :root {
   --gold: #ecc765;
+
+  /* The back of the cloth and the legend's pictures of it share these. */
+  --linen: #eee3cb;
+  --ink: #24306b;
   --chalk: #a519b5;
+  --bead: #f3c243;
+  --bead-edge: #8a5c0c;
+  --bead-number: #2b1b00;
+
   --font-heading: "Iowan Old Style", "Palatino Linotype", Palatino, Georgia, "Liberation Serif", serif;
   --font-size: 15px;
 }

@@ -1,10 +1,8 @@
 .back {
   --hole: #bba884;
-  --ink: #24306b;
   --guide: #1f6fd0;
   --met: #22703f;
   --broken: #c01f2f;
-  --linen: #eee3cb;
   font-weight: 700;
   text-anchor: middle;
   user-select: none;

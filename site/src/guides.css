@@ -16,7 +16,7 @@ polyline { fill: none; stroke-linecap: round }
 
 /* Only the halo moves, so the circle never fades. It's pale enough for a hole to show against it. */
 .hinted { fill: none; stroke: #0033cc; stroke-width: 0.11 }
-.halo { fill: none; stroke: #5fdcff; stroke-opacity: 0.6; stroke-width: 0.24; animation: swell 0.45s 4 alternate }
+.halo { fill: none; stroke: #5fdcff; stroke-opacity: 0.6; animation: swell 0.45s 4 alternate }
 .mistake { opacity: 0.6; stroke: var(--broken); stroke-width: 0.42 }
 
 .overfilled { fill: var(--broken); fill-opacity: 0.25; stroke: var(--broken); stroke-width: 0.08 }

@@ -4,11 +4,13 @@ import ./game
 import ./grid { Stitch }
 import ./hint { Rival }
 import ./layout { Point }
+import ./marks { SquareBox }
 import ./needle
 import ./thread { Link }
 
-// How far a hint's halo reaches from its middle, when it's at rest.
-const halo_edge = 1.14
+// A hint's halo, when it's at rest. guides.css has it swell for a moment.
+const halo_radius = 1.02
+const halo_width = 0.24
 
 // Steps are counted across and then down, so the holes at any one distance make a diamond.
 pub view Reach() {
@@ -44,18 +46,21 @@ pub view EarlyLoop() {
   </g>
 }
 
-// Fades all that's drawn before it, so that a loop stands out.
-view Veil() {
-  <rect class="veil" x="-2" y="-2" width={game.back.size + 3} height={game.back.size + 3}/>
+// Fades all that's drawn before it, so that a loop stands out. A hint's circle lies under it and
+// mustn't fade, so it can have a window.
+view Veil(window_at: Point? = none) {
+  width = game.back.size + 3
+  window = window_at.map(middle => window_for_halo(middle)) else ""
+
+  <path class="veil" d="M-2 -2h{width}v{width}h{-width}z{window}"/>
 }
 
-// A veil with a round window for a hint's circle, which lies under it and mustn't fade.
-view VeilAround(middle: Point) {
-  width = game.back.size + 3
-  half_turn = "a{halo_edge} {halo_edge} 0 0 0"
-  window = "m0 {-halo_edge}{half_turn} 0 {2.0 * halo_edge}{half_turn} 0 {-2.0 * halo_edge}z"
-
-  <path class="veil" d="M-2 -2h{width}v{width}h{-width}zM{middle.x} {middle.y}{window}"/>
+// It goes the other way round from the veil's edge, which leaves it unfilled.
+fn window_for_halo(middle: Point) -> Text {
+  edge = halo_radius + halo_width / 2.0
+  (radius, across) = (edge.to_fixed(2), (2.0 * edge).to_fixed(2))
+  half_turn = "a{radius} {radius} 0 0 0"
+  "M{middle.x} {middle.y}m0 -{radius}{half_turn} 0 {across}{half_turn} 0 -{across}z"
 }
 
 // This is apart from the other hints' marks, since it goes under its thread.
@@ -71,7 +76,7 @@ pub view HintCircle() {
   some(:hint(:forced(deduction, _), _)) = needle.notice else return
   middle = subject_of(deduction)
 
-  <circle class="halo" cx={middle.x} cy={middle.y} r="1.02"/>
+  <circle class="halo" cx={middle.x} cy={middle.y} r={halo_radius} stroke-width={halo_width}/>
   <circle class="hinted" cx={middle.x} cy={middle.y} r="0.855"/>
 }
 
@@ -81,7 +86,7 @@ pub view HintMark() {
 
   if shown is :wrong_cross(link) { <g class="wrong-cross"><Arrow link={link}/></g> }
   if shown is :forced(deduction, _) and needle.shown_rival is some(rival) {
-    if rival.obstacle is :early_loop(_) { <VeilAround middle={subject_of(deduction)}/> }
+    if rival.obstacle is :early_loop(_) { <Veil window_at={subject_of(deduction)}/> }
     <RivalMark rival={rival}/>
   }
 }
@@ -91,10 +96,7 @@ view RivalMark(rival: Rival) {
   if rival.obstacle is :early_loop(stitches) {
     <g class="loop" class.single={stitches.size == 1}><Trail stitches={stitches}/></g>
   }
-  if rival.obstacle is :full_square(square) {
-    middle = game.back.middle_of(square)
-    <rect class="overfilled" x={middle.x - 0.5} y={middle.y - 0.5} width="1" height="1"/>
-  }
+  if rival.obstacle is :full_square(square) { <SquareBox class="overfilled" square={square}/> }
   <g class="rival"><Arrow link={rival.link}/></g>
 }
 

@@ -12,12 +12,12 @@ li {
   line-height: 1.35;
 }
 
-svg { width: 100%; border-radius: 0.4rem; background: #eee3cb }
-text { fill: #2b1b00; font-size: 13px; font-weight: 700; text-anchor: middle; dominant-baseline: central }
+svg { width: 100%; border-radius: 0.4rem; background: var(--linen) }
+text { fill: var(--bead-number); font-size: 13px; font-weight: 700; text-anchor: middle; dominant-baseline: central }
 rect { fill: #d3cbc0; stroke: #8b8aa6 }
 
-.bead { fill: #f3c243; stroke: #8a5c0c }
-.ring { fill: none; stroke: #24306b; stroke-width: 1.5 }
+.bead { fill: var(--bead); stroke: var(--bead-edge) }
+.ring { fill: none; stroke: var(--ink); stroke-width: 1.5 }
 .thread { stroke: #b9851b; stroke-width: 2.6; stroke-linecap: round }
 .dashes { stroke: #8f7b55; stroke-width: 1.3; stroke-dasharray: 3 2 }
 circle.chalk-mark { fill: var(--chalk) }

@@ -22,9 +22,9 @@
 
 .length circle { fill: var(--verdict) }
 .length text { fill: white; font-size: 0.42px }
-.length.is-open text { fill: #2b1b00 }
+.length.is-open text { fill: var(--bead-number) }
 
-.hole .bead { fill: #f3c243; stroke: #8a5c0c; stroke-width: 0.035 }
+.hole .bead { fill: var(--bead); stroke: var(--bead-edge); stroke-width: 0.035 }
 
 .offered .ring { fill: var(--guide); fill-opacity: 0.2; stroke: var(--guide); stroke-width: 0.1 }
 .held .bead { fill: #ffe9a6; stroke: #d9620a; stroke-width: 0.09 }

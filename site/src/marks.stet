@@ -1,6 +1,6 @@
 // The marks on the back: the clues, the loose ends and free starts, and the player's chalk crosses.
 import ./game
-import ./grid { Hole }
+import ./grid { Hole, Square }
 import ./keyboard
 import ./needle
 import ./puzzle { Clue, Verdict }
@@ -9,15 +9,14 @@ import ./words
 
 pub view SquareTint(clue: Clue) {
   :crossings(square, _) = clue else return
+
+  <SquareBox class="tint is-{verdict_on(clue).name}" square={square}/>
+}
+
+pub view SquareBox(square: Square, ...rect) {
   middle = game.back.middle_of(square)
 
-  <rect
-    class="tint is-{verdict_on(clue).name}"
-    x={middle.x - 0.5}
-    y={middle.y - 0.5}
-    width="1"
-    height="1"
-  />
+  <rect ... x={middle.x - 0.5} y={middle.y - 0.5} width="1" height="1"/>
 }
 
 // This is apart from its tint so that the threads can pass between the two.
