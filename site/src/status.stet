@@ -56,24 +56,18 @@ fn chalk_rivals() {
   if needle.chalk_rivals() { Window.focus("show-why") }
 }
 
+// Of all that could be said, the first here that applies is shown.
 fn message() -> Text {
   if needle.notice is some(notice) { return words.notice(game.sewing, notice) }
   if needle.held is some(held) { return words.holding(game.sewing.puzzle, needle.tool, held) }
-  if finale.is_awake and game.next_sleeper() is none {
-    return "One unbroken thread, front and back. All five dragons are awake!"
+  if finale.is_awake and game.next_sleeper() is none { return words.all_awake }
+  if finale.is_awake { return words.awake(game.dragon) }
+  if game.is_solved { return words.solved }
+  if game.side == :front { return words.asleep }
+  if game.sewing.broken_clues().first() is some(clue) {
+    return words.broken_clue(game.sewing, clue)
   }
 
-  if finale.is_awake {
-    return "One unbroken thread, front and back. The {game.dragon.title} is awake!"
-  }
-
-  if game.is_solved {
-    return "That's the whole thread. Now it sews the dragon again, in its true order."
-  }
-
-  if game.side == :front {
-    return "The dragon sleeps until you find the other half of its thread, which is on the back."
-  }
-
-  words.progress(game.sewing, needle.tool)
+  if needle.tool == :chalk { return words.how_to_chalk }
+  if game.sewing.thread.links().is_empty() { words.how_to_start } else { words.how_to_go_on }
 }

@@ -1,5 +1,6 @@
-// What the page says about the cloth.
+// What the page says about the cloth. status.stet chooses which message is shown.
 import ./deduction { Deduction, Obstacle }
+import ./dragons { Dragon }
 import ./grid { Hole, Square }
 import ./hint { Rival, effort }
 import ./needle { Notice, Tool }
@@ -7,20 +8,22 @@ import ./puzzle { Clue, Puzzle }
 import ./sewing { Refusal, Sewing }
 import ./thread { Link }
 
-pub fn progress(sewing: Sewing, tool: Tool) -> Text {
-  if sewing.broken_clues().first() is some(clue) { return broken_clue(sewing, clue) }
-  if tool == :chalk {
-    return "The chalk is in hand. Go from a bead to a ring to cross that stitch out, and again to rub the cross out."
-  }
+pub const asleep =
+  "The dragon sleeps until you find the other half of its thread, which is on the back."
 
-  if sewing.thread.links().is_empty() {
-    return "Drag from a gold bead to a ring at another hole, or tap one and then the other."
-  }
+pub const how_to_start =
+  "Drag from a gold bead to a ring at another hole, or tap one and then the other."
 
-  "Join each bead to a ring. Tap a stitch to unpick it."
+pub const how_to_go_on = "Join each bead to a ring. Tap a stitch to unpick it."
+pub const how_to_chalk = "The chalk is in hand. Go from a bead to a ring to cross that stitch out, and again to rub the cross out."
+pub const solved = "That's the whole thread. Now it sews the dragon again, in its true order."
+pub const all_awake = "One unbroken thread, front and back. All five dragons are awake!"
+
+pub fn awake(dragon: Dragon) -> Text {
+  "One unbroken thread, front and back. The {dragon.title} is awake!"
 }
 
-fn broken_clue(sewing: Sewing, clue: Clue) -> Text {
+pub fn broken_clue(sewing: Sewing, clue: Clue) -> Text {
   match clue {
     :length(from, steps) => "The stitch from {end_name(sewing.puzzle, from)} should be {steps.with_noun("step", "steps")} long."
     :crossings(square, count) => {
