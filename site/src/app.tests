@@ -1,5 +1,5 @@
 import test_tabs { css, open_tab }
-import ./playing { open_back, open_saved, sew }
+import ./playing { is_back_up, open_back, open_saved, sew }
 
 with test_tabs
 
@@ -19,7 +19,7 @@ test "the keys are listed, and do nothing while the list is open" {
   expect tab.has_text(css("dialog"), "Switch between needle and chalk")
   tab.press("f")
   tab.click("Close")
-  expect tab.count(css("dialog")) == 0 and tab.count(css(".turned")) == 0
+  expect tab.count(css("dialog")) == 0 and not is_back_up(tab)
 }
 
 test "the legend and the list of keys both say that chalk sews a last ring" {

@@ -1,6 +1,6 @@
 import test_tabs { css, open_tab, wait }
 import ./dragons { Dragon }
-import ./playing { open_saved, place_on_back }
+import ./playing { expect_puzzle, is_back_up, open_saved, place_on_back, show_back_of }
 import ./weaver { weave }
 
 with test_tabs
@@ -9,12 +9,14 @@ test "the cloth flips by its button, or by a click on its front" {
   tab = open_tab("/")
   expect tab.attribute(css(".face-back"), "inert") is not none
   tab.click("Flip to the back")
-  expect tab.attribute(css(".face-back"), "inert") is none and tab.count(css(".turned")) == 1
+  expect tab.attribute(css(".face-back"), "inert") is none and is_back_up(tab)
   tab.click("Flip to the front")
-  expect tab.count(css(".turned")) == 0
+  expect not is_back_up(tab)
+
+  // The cloth ignores a click for half a second after one has flipped it. See settling.tests.
   wait(510ms)
   tab.click(css(".face-front"))
-  expect tab.count(css(".turned")) == 1
+  expect is_back_up(tab)
 }
 
 test "the back is the mirror image of the front" {
@@ -57,26 +59,12 @@ test "each clue is shown in its place" {
 test "every dragon shows all of its puzzle's clues, and no others" {
   set_time_limit(120s)
   tab = open_tab("/")
-  var highest_count = 0
   for dragon in Dragon.all {
-    tab.click(dragon.title)
-    tab.click("Flip to the back")
-    puzzle = weave(dragon, 1).puzzle
-    expect tab.count(css(".count, .length")) == puzzle.clues.size
-    for clue in puzzle.clues {
-      match clue {
-        :length(from, steps) => {
-          expect tab.texts(css("#hole-{puzzle.stitches[from].end.name()} .length")) == ["{steps}"]
-        }
-        :crossings(square, count) => {
-          (x, y) = (dragon.size - 2 - square.corner.column, square.corner.row)
-          expect tab.texts(css(".count[x='{x}.5'][y='{y}.5']")) == ["{count}"]
-          expect tab.count(css(".tint[x='{x}'][y='{y}']")) == 1
-          highest_count = max(highest_count, count)
-        }
-      }
-    }
+    show_back_of(tab, dragon)
+    expect_puzzle(tab, dragon, 1)
   }
 
-  expect highest_count > 1
+  // Otherwise a page that put a 1 in every square might pass.
+  clues = Dragon.all.flat_map(dragon => weave(dragon, 1).puzzle.clues)
+  expect clues.any(clue => clue is :crossings(_, count) and count > 1)
 }

@@ -1,5 +1,5 @@
 import test_tabs { BrowserTab, css, wait }
-import ./playing { answer, open_back, sew, sewn_count, status }
+import ./playing { answer, is_back_up, open_back, sew, sewn_count, status }
 
 with test_tabs
 
@@ -20,9 +20,9 @@ fn tip_of(tab: BrowserTab, axis: Str) -> F64 {
 
 test "the last stitch turns the cloth over, and the dragon is sewn again and wakes" {
   tab = solved_tab()
-  expect status(tab).starts_with("That's the whole thread.") and tab.count(css(".turned")) == 1
+  expect status(tab).starts_with("That's the whole thread.") and is_back_up(tab)
   wait(1500ms)
-  expect tab.count(css(".turned")) == 0 and gold_count(tab) == 0
+  expect not is_back_up(tab) and gold_count(tab) == 0
   wait(5s)
   expect 7 <= gold_count(tab) <= 10 and not is_dragon_awake(tab)
   wait(6s)
@@ -64,7 +64,7 @@ test "undoing the last stitch calls the show off, before it starts or part way" 
   wait(each(500ms, 4s))
   tab.click("Undo")
   wait(20s)
-  expect tab.count(css(".turned")) == 1 and sewn_count(tab) == 16
+  expect is_back_up(tab) and sewn_count(tab) == 16
   expect gold_count(tab) == 17 and not is_dragon_awake(tab)
 }
 
@@ -73,7 +73,7 @@ test "so does unpicking one in another tab" {
   tab = solved_tab()
   other.press_in(css("#hole-F1"), "delete")
   wait(20s)
-  expect tab.count(css(".turned")) == 1 and sewn_count(tab) == 16
+  expect is_back_up(tab) and sewn_count(tab) == 16
 }
 
 test "redoing the last stitch puts the show on again" {
@@ -82,7 +82,7 @@ test "redoing the last stitch puts the show on again" {
   tab.click("Redo")
   expect status(tab).starts_with("That's the whole thread.")
   wait(1500ms)
-  expect tab.count(css(".turned")) == 0 and gold_count(tab) == 0
+  expect not is_back_up(tab) and gold_count(tab) == 0
 }
 
 test "the needle travels along each stitch, and waits while the tab is hidden" {
@@ -108,7 +108,7 @@ test "a whole thread that breaks a clue doesn't wake the dragon" {
     "I7 G9", "G9 D9", "D9 B7", "B7 A4", "C4 A3", "A4 C2", "A3 E3",
   ])
   wait(20s)
-  expect sewn_count(tab) == 17 and tab.count(css(".turned")) == 1 and not is_dragon_awake(tab)
+  expect sewn_count(tab) == 17 and is_back_up(tab) and not is_dragon_awake(tab)
   expect status(tab) == "The square G1–H2 should have 1 thread across it, but has 0."
 
   // It's still work that a new puzzle would throw away.

@@ -1,9 +1,7 @@
-import test_tabs { BrowserTab, css }
+import test_tabs { css }
 import ./board { Board }
 import ./dragons { Dragon }
-import ./playing {
-  click_at, click_hole, drag, has_lines, open_back, open_saved, point_to, sew, sewn_count, status,
-}
+import ./playing { click_at, click_hole, drag, has_lines, open_back, open_saved, point_to, sew, sewn_count, status }
 import ./sewing { Sewing }
 import ./weaver { weave }
 

@@ -1,10 +1,7 @@
 import test_tabs { BrowserTab, css, wait }
 import ./deduction { possible_links, links_in_reach }
 import ./dragons { Dragon }
-import ./playing {
-  answer, chalk, click_at, click_hole, crossed_from, drag, has_lines, label_of, open_back,
-  open_saved, point_to, sew, sewn_count, status,
-}
+import ./playing { answer, chalk, click_at, click_hole, crossed_from, drag, has_lines, is_back_up, label_of, open_back, open_saved, point_to, sew, sew_by_hints, sewn_count, status }
 import ./sewing { Sewing }
 import ./weaver { weave }
 
@@ -110,7 +107,7 @@ test "chalk on a solved cloth doesn't start the show again, or make New puzzle a
   chalk(tab, ["F1 E3", "F1 C2"])
   if each(false, true) { tab.click("Undo") }
   wait(3s)
-  expect tab.count(css(".turned")) == 1
+  expect is_back_up(tab)
   tab.click("New puzzle")
   expect tab.texts(css(".tally h2")) == ["Hatchling no. 2"] and crossed_from(tab, "F1").is_empty()
 }
@@ -211,11 +208,7 @@ test "a square has no say in which rings are open" {
 test "Chalk them sews nothing, though it leaves a bead one ring" {
   tab = open_back()
   chalk(tab, ["B7 C4"])
-  for _ in 0..7 {
-    tab.click("Hint")
-    tab.click("Sew it for me")
-  }
-
+  sew_by_hints(tab, 7)
   tab.click("Hint")
   tab.click("Chalk them")
   expect label_of(tab, "B7").starts_with("B7, bead, crossed out to C4 and D9,")

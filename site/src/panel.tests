@@ -1,7 +1,7 @@
 import json
 import test_tabs { BrowserTab, css, open_blank_tab, wait }
 import ./dragons { Dragon }
-import ./playing { answer, open_back, open_saved, sew, sewn_count, status }
+import ./playing { answer, open_back, open_saved, sew, sew_by_hints, sewn_count, status }
 import ./progress { Progress, Work }
 import ./thread { Link }
 import ./weaver { weave }
@@ -179,11 +179,7 @@ test "after a long hint on a phone, two taps on the edge of Undo undo two moves"
   set_time_limit(120s)
   tab = open_saved(:elder, [], number: 29, has_touch: true)
   tab.resize(390, 844)
-  for _ in 0..15 {
-    tab.tap("Hint")
-    tab.tap("Sew it for me")
-  }
-
+  sew_by_hints(tab, 15, device: :finger)
   place = tab.bounding_box("Undo")
   tab.tap("Hint")
   expect tab.bounding_box("Undo") == place

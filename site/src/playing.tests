@@ -4,6 +4,7 @@ import test_tabs { BrowserTab, css, open_blank_tab, open_tab, wait }
 import ./dragons { Dragon }
 import ./grid { Hole }
 import ./thread { Link }
+import ./weaver { weave }
 
 // Its hidden stitches, from the hole where each goes down to the one where it comes up.
 pub const answer: List<Text> = [
@@ -11,10 +12,24 @@ pub const answer: List<Text> = [
   "G7 I7", "I7 I5", "G9 D9", "D9 B7", "B7 A4", "C4 A3", "A4 C2", "A3 E3",
 ]
 
+pub fn is_back_up(tab: BrowserTab) -> Bool { tab.count(css(".turned")) == 1 }
+
+pub fn show_back(tab: BrowserTab) {
+  if not is_back_up(tab) { tab.click("Flip to the back") }
+}
+
+pub fn show_back_of(tab: BrowserTab, dragon: Dragon) {
+  tab.press_in(css(".shelf button", showing: dragon.title), "enter")
+  show_back(tab)
+}
+
+// The cloth ignores presses while it turns, and for half a second after the click that flipped it.
+pub fn wait_for_cloth() { wait(1s) }
+
 pub fn open_back() -> BrowserTab {
   tab = open_tab("/")
-  tab.click("Flip to the back")
-  wait(1s)
+  show_back(tab)
+  wait_for_cloth()
   tab
 }
 
@@ -38,8 +53,8 @@ pub fn open_saved(
   tab.store(:local, "dragon", "\"{dragon.name}\"")
   if has_touch { tab.add_touch_screen() }
   tab.visit("/")
-  tab.click("Flip to the back")
-  wait(1s)
+  show_back(tab)
+  wait_for_cloth()
   tab
 }
 
@@ -51,6 +66,12 @@ pub fn place_of(hole: Str) -> (F64, F64) {
 // Where a hole is on the back of any dragon, worked out with nothing from layout.
 pub fn place_on_back(dragon: Dragon, hole: Hole) -> (F64, F64) {
   (F64(dragon.size - 1 - hole.column), F64(hole.row))
+}
+
+pub type Device = mouse | finger
+
+pub fn click_or_tap(tab: BrowserTab, device: Device, target: Str) {
+  if device == :mouse { tab.click(target) } else { tab.tap(target) }
 }
 
 pub fn point_to(tab: BrowserTab, hole: Str) {
@@ -90,6 +111,13 @@ pub fn chalk(tab: BrowserTab, stitches: [Text]) {
   tab.press("c")
 }
 
+pub fn sew_by_hints(tab: BrowserTab, count: Int, device: Device = :mouse) {
+  for _ in 0..count {
+    click_or_tap(tab, device, "Hint")
+    click_or_tap(tab, device, "Sew it for me")
+  }
+}
+
 pub fn status(tab: BrowserTab) -> Text { tab.texts(css(".note p")).join(" ") }
 
 pub fn label_of(tab: BrowserTab, hole: Str) -> Text {
@@ -108,4 +136,24 @@ pub fn crossed_from(tab: BrowserTab, hole: Str) -> List<Text> {
 pub fn has_lines(tab: BrowserTab, group: Str, lines: [Text]) -> Bool {
   tab.count(css("{group} polyline")) == lines.size
     and lines.all(points => tab.count(css("{group} polyline[points='{points}']")) == 1)
+}
+
+// The back has to be up, with this puzzle's number, all of its clues and no others.
+pub fn expect_puzzle(tab: BrowserTab, dragon: Dragon, number: Int) {
+  puzzle = weave(dragon, number).puzzle
+  expect tab.texts(css(".tally h2")) == ["{dragon.title} no. {number}"]
+  expect tab.count(css(".count, .length")) == puzzle.clues.size
+  for clue in puzzle.clues {
+    match clue {
+      :length(from, steps) => {
+        expect tab.texts(css("#hole-{puzzle.stitches[from].end.name()} .length")) == ["{steps}"]
+      }
+      :crossings(square, count) => {
+        // The square's top left hole is at its top right on the back.
+        (right, top) = place_on_back(dragon, square.corner)
+        expect tab.texts(css(".count[x='{right - 0.5}'][y='{top + 0.5}']")) == ["{count}"]
+        expect tab.count(css(".tint[x='{right - 1.0}'][y='{top}']")) == 1
+      }
+    }
+  }
 }

@@ -1,9 +1,6 @@
 import test_tabs { BrowserTab, css, open_blank_tab, open_tab, wait }
 import ./dragons { Dragon }
-import ./playing {
-  click_at, click_hole, drag, label_of, open_back, open_saved, place_on_back, point_to, sew,
-  sewn_count, status,
-}
+import ./playing { Device, click_at, click_hole, click_or_tap, drag, is_back_up, label_of, open_back, open_saved, place_on_back, point_to, sew, sewn_count, status, wait_for_cloth }
 import ./weaver { weave }
 
 with test_tabs
@@ -81,7 +78,7 @@ test "a finger sews, but not if it's interrupted or a second one joins it" {
   tab.add_touch_screen()
   tab.visit("/")
   tab.tap("Flip to the back")
-  wait(1s)
+  wait_for_cloth()
   back = css(".back")
 
   tab.finger_down(back, 3.0, 2.0)
@@ -109,10 +106,8 @@ test "flipping the cloth in the middle of a press calls the press off" {
   tab.pointer_down()
   tab.press("f")
   tab.pointer_up()
-  expect sewn_count(tab) == 1 and tab.count(css(".turned")) == 0
+  expect sewn_count(tab) == 1 and not is_back_up(tab)
 }
-
-type Device = mouse | finger
 
 // Presses at the first point and lets go at the last.
 fn stroke(tab: BrowserTab, device: Device, points: [(F64, F64)]) {
@@ -211,8 +206,6 @@ fn press_cloth(tab: BrowserTab, device: Device, y: F64 = 3.5, hold: Duration = 0
   if device == :mouse { tab.pointer_up() } else { tab.finger_up() }
 }
 
-fn is_back_up(tab: BrowserTab) -> Bool { tab.count(css(".turned")) == 1 }
-
 test "with reduced motion, a double click on the front only flips it" {
   tab = open_back()
   tab.set_reduced_motion(true)
@@ -238,10 +231,6 @@ test "with reduced motion, a double tap on a solved dragon leaves it solved" {
   expect is_back_up(tab) and sewn_count(tab) == 17
   tab.reload()
   expect tab.texts(css(".tally .sewn")) == ["Sewn 17 of 17"]
-}
-
-fn click_or_tap(tab: BrowserTab, device: Device, target: Str) {
-  if device == :mouse { tab.click(target) } else { tab.tap(target) }
 }
 
 // Each is a click or a tap that brings some cloth into view, by flipping it or by uncovering it.

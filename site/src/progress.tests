@@ -1,9 +1,7 @@
 import random
 import test_tabs { BrowserTab, css, open_tab }
 import ./dragons { Dragon }
-import ./playing {
-  answer, chalk, crossed_from, label_of, open_back, open_saved, sew, sewn_count, status,
-}
+import ./playing { answer, chalk, crossed_from, label_of, open_back, open_saved, sew, sewn_count, show_back, status }
 import ./puzzle { Puzzle }
 import ./weaver { weave }
 
@@ -54,10 +52,6 @@ fn shown_crosses(tab: BrowserTab) -> List<Text> {
   }
 
   shown
-}
-
-fn show_back(tab: BrowserTab) {
-  if tab.is_visible("Flip to the back") { tab.click("Flip to the back") }
 }
 
 fn Cloth.change_to(edit self, stitches: [Text], crosses: [Text], edit memory: Memory) {

@@ -2,7 +2,9 @@ import json
 import random
 import test_tabs { BrowserTab, css }
 import ./dragons { Dragon }
-import ./playing { chalk, crossed_from, label_of, open_back, sew, sewn_count, status }
+import ./playing {
+  chalk, crossed_from, label_of, open_back, sew, sew_by_hints, sewn_count, show_back_of, status,
+}
 import ./progress { Progress }
 import ./thread { Link }
 import ./weaver { weave }
@@ -10,13 +12,6 @@ import ./weaver { weave }
 with test_tabs
 
 fn shows_unsaved(tab: BrowserTab) -> Bool { tab.is_visible(css(".unsaved")) }
-
-fn sew_by_hints(tab: BrowserTab, count: Int) {
-  for _ in 0..count {
-    tab.click("Hint")
-    tab.click("Sew it for me")
-  }
-}
 
 // Sews one stitch that's saved and one that isn't, and leaves the storage full.
 fn open_unsaved() -> BrowserTab {
@@ -173,11 +168,6 @@ data Visit {
   current: Int = 0,
   cloths: List<List<Link>> = [[], []],
   has_lost: List<Bool> = [false, false],
-}
-
-fn show_back_of(tab: BrowserTab, dragon: Dragon) {
-  tab.press_in(css(".shelf button", showing: dragon.title), "enter")
-  if tab.count(css(".turned")) == 0 { tab.press("f") }
 }
 
 test "with two tabs and storage that comes and goes, each move is saved or shown not to be" {

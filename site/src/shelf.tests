@@ -1,6 +1,8 @@
-import test_tabs { BrowserTab, css, open_tab }
+import test_tabs { css, open_tab }
 import ./dragons { Dragon }
-import ./playing { label_of, open_back, open_saved, sew, sewn_count, status }
+import ./playing {
+  expect_puzzle, is_back_up, label_of, open_back, open_saved, sew, sewn_count, show_back_of, status,
+}
 import ./weaver { weave }
 
 with test_tabs
@@ -9,7 +11,7 @@ test "each dragon keeps its own stitches, even through a reload" {
   tab = open_back()
   sew(tab, ["F1 F3", "B7 A4"])
   tab.click("Sea Serpent")
-  expect tab.count(css(".front .gold")) == 27 and tab.count(css(".turned")) == 0
+  expect tab.count(css(".front .gold")) == 27 and not is_back_up(tab)
   tab.click("Flip to the back")
   sew(tab, ["L2 L6"])
 
@@ -71,40 +73,22 @@ test "a new puzzle skips a number just when it hides the thread that's being lef
   expect tab.texts(css(".tally h2")) == ["{dragon.title} no. {next}"]
 }
 
-// Whether the page shows this puzzle's number, and all of its clues and no others.
-fn shows_puzzle(tab: BrowserTab, dragon: Dragon, number: Int) -> Bool {
-  puzzle = weave(dragon, number).puzzle
-  tab.texts(css(".tally h2")) == ["{dragon.title} no. {number}"]
-    and tab.count(css(".count, .length")) == puzzle.clues.size
-    and puzzle.clues.all(clue => match clue {
-      :length(from, steps) =>
-        tab.texts(css("#hole-{puzzle.stitches[from].end.name()} .length")) == ["{steps}"]
-      :crossings(square, count) => {
-        (x, y) = (dragon.size - 2 - square.corner.column, square.corner.row)
-        tab.texts(css(".count[x='{x}.5'][y='{y}.5']")) == ["{count}"]
-      }
-    })
-}
-
 test "a new puzzle is just its own dragon's, and has the same clues later" {
   set_time_limit(120s)
   tab = open_back()
   tab.click("New puzzle")
-  expect shows_puzzle(tab, :hatchling, 2)
-  tab.click("Elder")
-  tab.click("Flip to the back")
-  expect shows_puzzle(tab, :elder, 1)
+  expect_puzzle(tab, :hatchling, 2)
+  show_back_of(tab, :elder)
+  expect_puzzle(tab, :elder, 1)
   tab.click("New puzzle")
-  expect shows_puzzle(tab, :elder, 2)
-  tab.click("Hatchling")
-  tab.click("Flip to the back")
-  expect shows_puzzle(tab, :hatchling, 2)
+  expect_puzzle(tab, :elder, 2)
+  show_back_of(tab, :hatchling)
+  expect_puzzle(tab, :hatchling, 2)
 
   tab.reload()
   for dragon in [Dragon.hatchling, :elder] {
-    tab.click(dragon.title)
-    tab.click("Flip to the back")
-    expect shows_puzzle(tab, dragon, 2)
+    show_back_of(tab, dragon)
+    expect_puzzle(tab, dragon, 2)
   }
 }
 

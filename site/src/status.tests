@@ -1,7 +1,8 @@
 import test_tabs { BrowserTab, css, open_tab }
 import ./deduction { links_in_reach }
 import ./playing {
-  chalk, crossed_from, has_lines, label_of, open_back, open_saved, sew, sewn_count, status,
+  chalk, crossed_from, has_lines, label_of, open_back, open_saved, sew, sew_by_hints, sewn_count,
+  status,
 }
 import ./sewing { Sewing }
 import ./weaver { weave }
@@ -136,11 +137,7 @@ test "Show why goes round the rivals, and Chalk them crosses them all out as one
 
 test "a rival's loop is drawn whole, and a hint with no rivals only offers to sew" {
   tab = open_back()
-  for _ in 0..7 {
-    tab.click("Hint")
-    tab.click("Sew it for me")
-  }
-
+  sew_by_hints(tab, 7)
   tab.click("Hint")
   expect status(tab).starts_with("Only one bead can get to the ring at D9.")
   expect next_reason(tab) == "B7 to D9 would close a loop early, with 1 visible stitch. (1 of 1)"
