@@ -1,7 +1,10 @@
 import test_tabs { css }
 import ./board { Board }
 import ./dragons { Dragon }
-import ./playing { click_at, click_hole, drag, has_lines, open_back, open_saved, point_to, sew, sewn_count, status }
+import ./playing {
+  click_hole, drag, has_lines, open_back, open_saved, place_on_back, point_to, sew, sewn_count,
+  status, stroke,
+}
 import ./sewing { Sewing }
 import ./weaver { weave }
 
@@ -22,7 +25,7 @@ test "a stitch that would close a loop early is refused, and the whole loop is d
   expect has_lines(tab, ".loop .closing", ["4,4 3,2"])
   expect sewn_count(tab) == 3
 
-  click_at(tab, 6.0, 5.0)
+  stroke(tab, [(6.0, 5.0)])
   expect tab.count(css(".loop")) == 0
 }
 
@@ -43,7 +46,8 @@ fn early_loops_in(answer: Sewing) -> List<List<Int>> {
 }
 
 fn line_on_back(dragon: Dragon, stitch: Stitch) -> Text {
-  [stitch.start, stitch.end].map(hole => "{dragon.size - 1 - hole.column},{hole.row}").join(" ")
+  ends = [stitch.start, stitch.end].map(hole => place_on_back(dragon, hole))
+  ends.map(((x, y)) => "{x},{y}").join(" ")
 }
 
 test "a long loop is drawn whole on every dragon, up to one that leaves out a single stitch" {

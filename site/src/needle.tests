@@ -1,7 +1,10 @@
 import test_tabs { BrowserTab, css, wait }
 import ./deduction { possible_links, links_in_reach }
 import ./dragons { Dragon }
-import ./playing { answer, chalk, click_at, click_hole, crossed_from, drag, has_lines, is_back_up, label_of, open_back, open_saved, point_to, sew, sew_by_hints, sewn_count, status }
+import ./playing {
+  answer, chalk, click_hole, crossed_from, drag, has_lines, is_back_up, label_of, open_back,
+  open_saved, point_to, sew, sew_by_hints, sewn_count, status, stroke,
+}
 import ./sewing { Sewing }
 import ./weaver { weave }
 
@@ -50,7 +53,7 @@ test "chalk refuses a stitch that's too far or sewn, and neither is a move" {
   drag(tab, "A3", "E3")
   expect status(tab).starts_with("A3 to E3 is sewn")
   tab.press("escape")
-  click_at(tab, 6.0, 2.0)
+  stroke(tab, [(6.0, 2.0)])
   expect status(tab).starts_with("A3 to E3 is sewn") and sewn_count(tab) == 1
   tab.click("Undo")
   expect sewn_count(tab) == 0 and crossed_from(tab, "A3").is_empty() and tab.is_disabled("Undo")

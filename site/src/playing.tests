@@ -58,14 +58,16 @@ pub fn open_saved(
   tab
 }
 
-// Column A is at the right on the back, and the hatchling has nine.
-pub fn place_of(hole: Str) -> (F64, F64) {
-  (F64(8 - (Int(hole[0]) - 65)), F64((hole[1..].to_int() else panic("{hole} has no row")) - 1))
-}
-
-// Where a hole is on the back of any dragon, worked out with nothing from layout.
+// Where a hole is on the back, which has column A at the right. This takes nothing from layout,
+// since it's what that is checked against.
 pub fn place_on_back(dragon: Dragon, hole: Hole) -> (F64, F64) {
   (F64(dragon.size - 1 - hole.column), F64(hole.row))
+}
+
+// The same for one of the hatchling's holes, by its name.
+pub fn place_of(name: Str) -> (F64, F64) {
+  row = name[1..].to_int() else panic("{name} has no row")
+  place_on_back(:hatchling, Hole { column: Int(name[0]) - 65, row: row - 1 })
 }
 
 pub type Device = mouse | finger
@@ -79,23 +81,27 @@ pub fn point_to(tab: BrowserTab, hole: Str) {
   tab.point_at(css(".back"), x, y)
 }
 
-pub fn click_at(tab: BrowserTab, x: F64, y: F64) {
-  tab.point_at(css(".back"), x, y)
-  tab.pointer_down()
-  tab.pointer_up()
+// Presses whichever side of the cloth is up at the first point, goes through the rest, and lets go
+// after `hold`.
+pub fn stroke(tab: BrowserTab, points: [(F64, F64)], device: Device = :mouse, hold: Duration = 0s) {
+  face = if is_back_up(tab) { css(".back") } else { css(".front") }
+  for at, (x, y) in points {
+    match device {
+      :mouse => {
+        tab.point_at(face, x, y)
+        if at == 0 { tab.pointer_down() }
+      }
+      :finger => if at == 0 { tab.finger_down(face, x, y) } else { tab.finger_move(face, x, y) }
+    }
+  }
+
+  wait(hold)
+  if device == :mouse { tab.pointer_up() } else { tab.finger_up() }
 }
 
-pub fn click_hole(tab: BrowserTab, hole: Str) {
-  (x, y) = place_of(hole)
-  click_at(tab, x, y)
-}
+pub fn click_hole(tab: BrowserTab, hole: Str) { stroke(tab, [place_of(hole)]) }
 
-pub fn drag(tab: BrowserTab, from: Str, to: Str) {
-  point_to(tab, from)
-  tab.pointer_down()
-  point_to(tab, to)
-  tab.pointer_up()
-}
+pub fn drag(tab: BrowserTab, from: Str, to: Str) { stroke(tab, [place_of(from), place_of(to)]) }
 
 // Sews by the keyboard, which needs no real browser. Each stitch is written as in `answer`.
 pub fn sew(tab: BrowserTab, stitches: [Text]) {

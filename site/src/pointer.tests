@@ -1,6 +1,9 @@
 import test_tabs { BrowserTab, css, open_blank_tab, open_tab, wait }
 import ./dragons { Dragon }
-import ./playing { Device, click_at, click_hole, click_or_tap, drag, is_back_up, label_of, open_back, open_saved, place_on_back, point_to, sew, sewn_count, status, wait_for_cloth }
+import ./playing {
+  Device, click_hole, click_or_tap, drag, is_back_up, label_of, open_back, open_saved, place_of,
+  place_on_back, point_to, sew, sewn_count, status, stroke, wait_for_cloth,
+}
 import ./weaver { weave }
 
 with test_tabs
@@ -22,7 +25,7 @@ test "two clicks sew one too, and a click on the thread unpicks it" {
   expect status(tab).starts_with("The needle is at F3. Choose a ring up to 4 steps away")
   click_hole(tab, "F6")
   expect label_of(tab, "F3") == "F3, sewn to F6, ring, front stitch to I2"
-  click_at(tab, 3.1, 3.5)
+  stroke(tab, [(3.1, 3.5)])
   expect sewn_count(tab) == 0
 }
 
@@ -109,22 +112,6 @@ test "flipping the cloth in the middle of a press calls the press off" {
   expect sewn_count(tab) == 1 and not is_back_up(tab)
 }
 
-// Presses at the first point and lets go at the last.
-fn stroke(tab: BrowserTab, device: Device, points: [(F64, F64)]) {
-  back = css(".back")
-  for at, (x, y) in points {
-    match device {
-      :mouse => {
-        tab.point_at(back, x, y)
-        if at == 0 { tab.pointer_down() }
-      }
-      :finger => if at == 0 { tab.finger_down(back, x, y) } else { tab.finger_move(back, x, y) }
-    }
-  }
-
-  if device == :mouse { tab.pointer_up() } else { tab.finger_up() }
-}
-
 test "drags and taps finish every dragon, by a mouse on a desk or a finger on a phone" {
   set_time_limit(120s)
   (dragon, device) = (each(Dragon.all), each(Device.all))
@@ -139,10 +126,10 @@ test "drags and taps finish every dragon, by a mouse on a desk or a finger on a 
     hidden = answer.puzzle.hidden(link)
     (from, to) = (place_on_back(dragon, hidden.start), place_on_back(dragon, hidden.end))
     if at % 2 == 0 {
-      stroke(tab, device, [from, to])
+      stroke(tab, [from, to], device: device)
     } else {
-      stroke(tab, device, [from])
-      stroke(tab, device, [to])
+      stroke(tab, [from], device: device)
+      stroke(tab, [to], device: device)
     }
 
     expect label_of(tab, hidden.start.name()).contains("sewn to {hidden.end.name()}")
@@ -153,11 +140,11 @@ test "drags and taps finish every dragon, by a mouse on a desk or a finger on a 
 
 test "a finger that wobbles still taps, and one that goes farther drags" {
   tab = open_saved(:hatchling, [], has_touch: true)
-  stroke(tab, :finger, [(3.0, 2.0), (3.3, 2.2)])
+  stroke(tab, [(3.0, 2.0), (3.3, 2.2)], device: :finger)
   expect status(tab).starts_with("The needle is at F3.")
 
   // E3 is the next hole along, so this is the shortest drag there is.
-  stroke(tab, :finger, [(3.2, 2.0), (3.8, 2.0)])
+  stroke(tab, [(3.2, 2.0), (3.8, 2.0)], device: :finger)
   expect label_of(tab, "F3").contains("sewn to E3")
 }
 
@@ -191,32 +178,20 @@ test "a finger that's left over from a pinch doesn't end another's press" {
   expect status(tab).starts_with("The needle is at F3.")
 }
 
-// Presses whichever side is up, in the hatchling's column F. Unless `y` is given, that's the middle
-// of F3 to F6.
-fn press_cloth(tab: BrowserTab, device: Device, y: F64 = 3.5, hold: Duration = 0s) {
-  (face, x) = if is_back_up(tab) { (css(".back"), 3.0) } else { (css(".front"), 5.0) }
-  if device == :mouse {
-    tab.point_at(face, x, y)
-    tab.pointer_down()
-  } else {
-    tab.finger_down(face, x, y)
-  }
-
-  wait(hold)
-  if device == :mouse { tab.pointer_up() } else { tab.finger_up() }
-}
+// The middle of F3 to F6 on the hatchling's back, where a press unpicks that stitch.
+const mid_stitch = (3.0, 3.5)
 
 test "with reduced motion, a double click on the front only flips it" {
   tab = open_back()
   tab.set_reduced_motion(true)
   sew(tab, ["F3 F6"])
   tab.reload()
-  press_cloth(tab, :mouse)
+  stroke(tab, [mid_stitch])
   wait(each(50ms, 200ms, 400ms))
-  press_cloth(tab, :mouse)
+  stroke(tab, [mid_stitch])
   expect is_back_up(tab) and sewn_count(tab) == 1
   wait(1s)
-  press_cloth(tab, :mouse)
+  stroke(tab, [mid_stitch])
   expect sewn_count(tab) == 0
 }
 
@@ -225,9 +200,9 @@ test "with reduced motion, a double tap on a solved dragon leaves it solved" {
   tab.resize(390, 844)
   tab.set_reduced_motion(true)
   tab.reload()
-  press_cloth(tab, :finger)
+  stroke(tab, [mid_stitch], device: :finger)
   wait(300ms)
-  press_cloth(tab, :finger)
+  stroke(tab, [mid_stitch], device: :finger)
   expect is_back_up(tab) and sewn_count(tab) == 17
   tab.reload()
   expect tab.texts(css(".tally .sewn")) == ["Sewn 17 of 17"]
@@ -290,11 +265,11 @@ test "whatever click or tap reveals the cloth, presses that start in the next ha
   before = (is_back_up(tab), status(tab))
   for hold in [0ms, 100ms] {
     wait(220ms)
-    press_cloth(tab, device, y: 2.0, hold: hold)
+    stroke(tab, [place_of("F3")], device: device, hold: hold)
     expect (is_back_up(tab), status(tab)) == before
   }
 
-  press_cloth(tab, device, y: 2.0)
+  stroke(tab, [place_of("F3")], device: device)
   expect (is_back_up(tab), status(tab)) != before
 }
 
@@ -307,7 +282,7 @@ test "the cloth doesn't wait after a flip by keys, or after a click that reveals
     else => tab.click("Hint")
   }
 
-  press_cloth(tab, :mouse)
+  stroke(tab, [mid_stitch])
   expect sewn_count(tab) == 0
 }
 
@@ -317,17 +292,17 @@ test "closing a dialog by Escape starts the wait too" {
   tab.click(each("Play with the keyboard", "New puzzle"))
   tab.press("escape")
   wait(300ms)
-  press_cloth(tab, :mouse)
+  stroke(tab, [mid_stitch])
   expect tab.count(css("dialog")) == 0 and sewn_count(tab) == 1
   wait(1s)
-  press_cloth(tab, :mouse)
+  stroke(tab, [mid_stitch])
   expect sewn_count(tab) == 0
 }
 
 test "keys never wait, even just after a click has flipped the cloth" {
   tab = open_tab("/")
   tab.set_reduced_motion(true)
-  press_cloth(tab, :mouse)
+  stroke(tab, [mid_stitch])
   sew(tab, ["F1 F3"])
   expect label_of(tab, "F1").contains("sewn to F3")
 }

@@ -2,9 +2,7 @@ import json
 import random
 import test_tabs { BrowserTab, css }
 import ./dragons { Dragon }
-import ./playing {
-  chalk, crossed_from, label_of, open_back, sew, sew_by_hints, sewn_count, show_back_of, status,
-}
+import ./playing { chalk, crossed_from, label_of, open_back, sew, sew_by_hints, sewn_count, show_back_of, status }
 import ./progress { Progress }
 import ./thread { Link }
 import ./weaver { weave }

@@ -1,8 +1,6 @@
 import test_tabs { css, open_tab }
 import ./dragons { Dragon }
-import ./playing {
-  expect_puzzle, is_back_up, label_of, open_back, open_saved, sew, sewn_count, show_back_of, status,
-}
+import ./playing { expect_puzzle, is_back_up, label_of, open_back, open_saved, sew, sewn_count, show_back_of, status }
 import ./weaver { weave }
 
 with test_tabs

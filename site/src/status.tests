@@ -1,9 +1,6 @@
 import test_tabs { BrowserTab, css, open_tab }
 import ./deduction { links_in_reach }
-import ./playing {
-  chalk, crossed_from, has_lines, label_of, open_back, open_saved, sew, sew_by_hints, sewn_count,
-  status,
-}
+import ./playing { chalk, crossed_from, has_lines, label_of, open_back, open_saved, sew, sew_by_hints, sewn_count, status }
 import ./sewing { Sewing }
 import ./weaver { weave }
 
