@@ -3,7 +3,7 @@ import ./deduction { possible_links, links_in_reach }
 import ./dragons { Dragon }
 import ./playing {
   answer, chalk, click_hole, crossed_from, drag, has_lines, is_back_up, label_of, open_back,
-  open_saved, point_to, sew, sew_by_hints, sewn_count, status, stroke,
+  open_saved, point_to, save_from_other_tab, sew, sew_by_hints, sewn_count, status, stroke,
 }
 import ./sewing { Sewing }
 import ./weaver { weave }
@@ -238,7 +238,7 @@ test "a last ring that would close a loop early is flagged with its whole loop, 
 test "a last ring isn't sewn over another tab's work, or said to be" {
   tab = open_back()
   tab.click("Chalk")
-  tab.store(:local, "progress", `{"works":{"hatchling":{"number":2}}}`, is_heard: false)
+  save_from_other_tab(tab, :hatchling, `{"number":2}`)
   sew(tab, ["D9 G9"])
   expect status(tab).starts_with("Another tab has changed this puzzle")
   expect sewn_count(tab) == 0 and crossed_from(tab, "D9").is_empty() and tab.is_disabled("Undo")

@@ -1,8 +1,8 @@
-import json
-import test_tabs { BrowserTab, css, open_blank_tab, wait }
-import ./dragons { Dragon }
-import ./playing { answer, open_back, open_saved, sew, sew_by_hints, sewn_count, status }
-import ./progress { Progress, Work }
+import test_tabs { BrowserTab, css, wait }
+import ./playing {
+  answer, open_back, open_saved, open_stored, save_text, sew, sew_by_hints, sewn_count, status,
+  work_text,
+}
 import ./thread { Link }
 import ./weaver { weave }
 
@@ -20,32 +20,19 @@ const touch_or_not = [false, true]
 const before_long_hint = [
   (0, 3), (1, 17), (2, 22), (3, 21), (4, 26), (5, 4), (6, 5), (14, 16), (15, 20), (16, 0), (17, 2),
   (18, 1), (19, 18), (20, 19), (26, 7),
-]
+].map(((from, to)) => Link { from, to })
 
 // The hatchling and the serpent each lack one stitch, and the others have been solved before.
 fn open_late_game(has_touch: Bool = false) -> BrowserTab {
-  var progress = Progress()
-  for dragon in Dragon.all {
-    work = match dragon {
-      :hatchling => Work { links: weave(dragon, 1).thread.links()[1..] }
-      :serpent => Work { number: 100, links: weave(dragon, 100).thread.links()[1..] }
-      :elder => Work {
-        number: 29,
-        links: before_long_hint.map(((from, to)) => Link { from, to }),
-        was_ever_solved: true,
-      }
-      else => Work { was_ever_solved: true }
-    }
+  save = save_text([
+    (:hatchling, work_text(weave(:hatchling, 1).thread.links()[1..])),
+    (:serpent, work_text(weave(:serpent, 100).thread.links()[1..], number: 100)),
+    (:elder, work_text(before_long_hint, number: 29, was_ever_solved: true)),
+    (:wyvern, work_text([], was_ever_solved: true)),
+    (:firedrake, work_text([], was_ever_solved: true)),
+  ])
 
-    expect progress.set_unless_overtaken(dragon, Work {}, work)
-  }
-
-  tab = open_blank_tab()
-  tab.store(:local, "progress", json.encode(progress))
-  tab.store(:local, "dragon", `"elder"`)
-  if has_touch { tab.add_touch_screen() }
-  tab.visit("/")
-  tab
+  open_stored(save, chosen: "elder", has_touch: has_touch)
 }
 
 // Takes a late game through each thing that the panel can show, and calls `look` at each.
@@ -196,10 +183,9 @@ test "after a long hint on a phone, two taps on the edge of Undo undo two moves"
 test "no button moves under a finger for a short hint or a long one, as Show why goes round" {
   set_time_limit(120s)
   (width, height) = each((390, 844), (320, 568), (667, 375))
-  links = before_long_hint.map(((from, to)) => Link { from, to })
   tab = match each("short", "long") {
     "short" => open_saved(:hatchling, [], has_touch: true)
-    else => open_saved(:elder, links, number: 29, has_touch: true)
+    else => open_saved(:elder, before_long_hint, number: 29, has_touch: true)
   }
 
   tab.resize(width, height)

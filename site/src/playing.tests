@@ -33,12 +33,40 @@ pub fn open_back() -> BrowserTab {
   tab
 }
 
-fn saved_text(links: [Link]) -> Text {
-  links.map(link => "\{\"from\":{link.from},\"to\":{link.to}}").join(",")
+fn links_text(links: [Link]) -> Text {
+  "[{links.map(link => "\{\"from\":{link.from},\"to\":{link.to}}").join(",")}]"
 }
 
-// Opens the back of a saved game. Its text is spelled out, since that's what people's browsers
-// hold.
+// One dragon's work as it's saved. This spells it out, and takes nothing from progress.stet, since
+// it's what people's browsers hold.
+pub fn work_text(
+  links: [Link],
+  number: Int = 1,
+  crosses: [Link] = [],
+  was_ever_solved: Bool = false,
+) -> Text {
+  chalked = if crosses.is_empty() { "" } else { ",\"crosses\":{links_text(crosses)}" }
+  solved = if was_ever_solved { ",\"was_ever_solved\":true" } else { "" }
+  "\{\"number\":{number},\"links\":{links_text(links)}{chalked}{solved}}"
+}
+
+// A whole save, from the text of some dragons' work.
+pub fn save_text(works: [(Dragon, Text)]) -> Text {
+  "\{\"works\":\{{works.map(((dragon, work)) => "\"{dragon.name}\":{work}").join(",")}}}"
+}
+
+// Opens the page in a browser that holds this save, and the name of the dragon that was chosen
+// last.
+pub fn open_stored(save: Str, chosen: Str = "hatchling", has_touch: Bool = false) -> BrowserTab {
+  tab = open_blank_tab()
+  tab.store(:local, "progress", save)
+  tab.store(:local, "dragon", "\"{chosen}\"")
+  if has_touch { tab.add_touch_screen() }
+  tab.visit("/")
+  tab
+}
+
+// Opens the back of a saved game.
 pub fn open_saved(
   dragon: Dragon,
   links: [Link],
@@ -46,16 +74,16 @@ pub fn open_saved(
   has_touch: Bool = false,
   crosses: [Link] = [],
 ) -> BrowserTab {
-  chalked = if crosses.is_empty() { "" } else { ",\"crosses\":[{saved_text(crosses)}]" }
-  work = "\{\"number\":{number},\"links\":[{saved_text(links)}]{chalked}}"
-  tab = open_blank_tab()
-  tab.store(:local, "progress", "\{\"works\":\{\"{dragon.name}\":{work}}}")
-  tab.store(:local, "dragon", "\"{dragon.name}\"")
-  if has_touch { tab.add_touch_screen() }
-  tab.visit("/")
+  work = work_text(links, number: number, crosses: crosses)
+  tab = open_stored(save_text([(dragon, work)]), chosen: dragon.name, has_touch: has_touch)
   show_back(tab)
   wait_for_cloth()
   tab
+}
+
+// Leaves just this work in storage. Unless it's heard, the tab misses that, as a frozen one would.
+pub fn save_from_other_tab(tab: BrowserTab, dragon: Dragon, work: Text, is_heard: Bool = false) {
+  tab.store(:local, "progress", save_text([(dragon, work)]), is_heard: is_heard)
 }
 
 // Where a hole is on the back, which has column A at the right. This takes nothing from layout,

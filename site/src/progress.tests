@@ -1,7 +1,10 @@
 import random
-import test_tabs { BrowserTab, css, open_tab }
+import test_tabs { BrowserTab, css }
 import ./dragons { Dragon }
-import ./playing { answer, chalk, crossed_from, label_of, open_back, open_saved, sew, sewn_count, show_back, status }
+import ./playing {
+  answer, chalk, crossed_from, label_of, open_back, open_saved, open_stored, save_from_other_tab,
+  save_text, sew, sewn_count, show_back, status,
+}
 import ./puzzle { Puzzle }
 import ./weaver { weave }
 
@@ -190,8 +193,8 @@ test "sewing, Undo, new puzzles, changing dragons and reloading agree with plain
 
 test "a save keeps what another tab has just sewn on another dragon, even unheard" {
   tab = open_back()
-  saved = `{"works":{"serpent":{"number":3,"links":[{"from":1,"to":3}]}}}`
-  tab.store(:local, "progress", saved, is_heard: false)
+  work = `{"number":3,"links":[{"from":1,"to":3}]}`
+  save_from_other_tab(tab, :serpent, work)
   sew(tab, ["F1 F3"])
   tab.reload()
   expect label_of(tab, "F1").contains("sewn to F3")
@@ -201,9 +204,7 @@ test "a save keeps what another tab has just sewn on another dragon, even unhear
 
 test "a save that can't be read gives a fresh cloth, and is put aside" {
   damaged = each(`{"works":{"hatch`, `{"works":{"hatchling":{"number":0}}}`)
-  tab = open_tab("/")
-  tab.store(:local, "progress", damaged)
-  tab.reload()
+  tab = open_stored(damaged)
   show_back(tab)
   sew(tab, ["F1 F3"])
   expect tab.texts(css(".tally h2")) == ["Hatchling no. 1"] and sewn_count(tab) == 1
@@ -232,8 +233,8 @@ test "a solved dragon leads on to the next that sleeps, and the last to a new th
 
 test "a tab that missed another's saves doesn't put its own older puzzle back" {
   tab = open_back()
-  saved = `{"works":{"hatchling":{"number":3,"links":[{"from":1,"to":5}],"was_ever_solved":true}}}`
-  tab.store(:local, "progress", saved, is_heard: false)
+  work = `{"number":3,"links":[{"from":1,"to":5}],"was_ever_solved":true}`
+  save_from_other_tab(tab, :hatchling, work)
   sew(tab, ["B7 A4"])
   tab.reload()
   expect tab.texts(css(".tally h2")) == ["Hatchling no. 3"] and tab.is_visible("Hatchling, solved")
@@ -269,12 +270,7 @@ test "no move of any kind is saved over work that the player hasn't seen" {
 
   // A save that's heard is only hidden from a player who has a question in front of the cloth.
   is_heard = move == :new_puzzle and each(false, true)
-  tab.store(
-    :local,
-    "progress",
-    "\{\"works\":\{\"hatchling\":{each(other_tabs_work)}}}",
-    is_heard: is_heard,
-  )
+  save_from_other_tab(tab, :hatchling, each(other_tabs_work), is_heard: is_heard)
   before = json.decode<Progress>(tab.stored(:local, "progress") else "")
   match move {
     :sew => sew(tab, ["G7 I7"])
@@ -338,27 +334,23 @@ test "what another tab does to another dragon changes nothing that this one show
 
 test "a save that takes in another dragon's work, unheard until then, can still be undone" {
   tab = open_back()
-  tab.store(:local, "progress", `{"works":{"serpent":{"number":3}}}`, is_heard: false)
+  save_from_other_tab(tab, :serpent, `{"number":3}`)
   sew(tab, ["F1 F3"])
   tab.press("ctrl+z")
   expect sewn_count(tab) == 0 and not tab.is_disabled("Redo")
 }
 
 test "a save from before there was chalk opens whole, with none" {
-  tab = open_tab("/")
   work = `{"number":2,"links":[{"from":1,"to":5},{"from":7,"to":6}],"was_ever_solved":true}`
-  tab.store(:local, "progress", `{"works":{"hatchling":` + work + "}}")
-  tab.reload()
+  tab = open_stored(save_text([(:hatchling, work)]))
   expect tab.texts(css(".tally h2")) == ["Hatchling no. 2"] and tab.is_visible("Hatchling, solved")
   show_back(tab)
   expect sewn_count(tab) == 2 and shown_crosses(tab).is_empty()
 }
 
 test "a saved cross on a sewn stitch is dropped, and unpicking doesn't bring it back" {
-  tab = open_back()
   work = `{"links":[{"from":1,"to":5}],"crosses":[{"from":1,"to":5},{"from":1,"to":3}]}`
-  tab.store(:local, "progress", `{"works":{"hatchling":` + work + "}}")
-  tab.reload()
+  tab = open_stored(save_text([(:hatchling, work)]))
   show_back(tab)
   expect label_of(tab, "F1").contains("sewn to F3") and shown_crosses(tab) == ["F1 E3"]
   tab.press_in(css("#hole-F1"), "delete")

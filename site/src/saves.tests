@@ -2,7 +2,10 @@ import json
 import random
 import test_tabs { BrowserTab, css }
 import ./dragons { Dragon }
-import ./playing { chalk, crossed_from, label_of, open_back, sew, sew_by_hints, sewn_count, show_back_of, status }
+import ./playing {
+  chalk, crossed_from, label_of, open_back, save_from_other_tab, sew, sew_by_hints, sewn_count,
+  show_back_of, status,
+}
 import ./progress { Progress }
 import ./thread { Link }
 import ./weaver { weave }
@@ -114,7 +117,7 @@ test "unsaved work isn't saved over another tab's, even unheard, and the player 
   tab.set_storage_full(false)
   is_elsewhere = each(false, true)
   if is_elsewhere { show_back_of(tab, :serpent) }
-  tab.store(:local, "progress", `{"works":{"hatchling":{"number":3}}}`, is_heard: false)
+  save_from_other_tab(tab, :hatchling, `{"number":3}`)
   sew(tab, ["C2 F1"])
   expect tab.texts(css(".warnings p"))
     == ["Another tab changed the Hatchling, so your unsaved moves on it are lost."]

@@ -1,6 +1,9 @@
 import test_tabs { css, open_tab }
 import ./dragons { Dragon }
-import ./playing { expect_puzzle, is_back_up, label_of, open_back, open_saved, sew, sewn_count, show_back_of, status }
+import ./playing {
+  expect_puzzle, is_back_up, label_of, open_back, open_saved, open_stored, save_text, sew,
+  sewn_count, show_back_of, status,
+}
 import ./weaver { weave }
 
 with test_tabs
@@ -100,11 +103,8 @@ test "two tabs sew the same cloth without losing each other's stitches" {
 }
 
 test "saved stitches that break the rules are dropped" {
-  tab = open_tab("/")
-  links = `[{"from":1,"to":5},{"from":99,"to":0},{"from":2,"to":2},{"from":0,"to":11}]`
-  tab.store(:local, "progress", `{"works":{"hatchling":{"links":` + links + `}}}`)
-  tab.store(:local, "dragon", `"griffin"`)
-  tab.reload()
+  work = `{"links":[{"from":1,"to":5},{"from":99,"to":0},{"from":2,"to":2},{"from":0,"to":11}]}`
+  tab = open_stored(save_text([(:hatchling, work)]), chosen: "griffin")
   expect sewn_count(tab) == 1 and label_of(tab, "F1").contains("sewn to F3")
 }
 

@@ -1,6 +1,9 @@
 import test_tabs { BrowserTab, css, open_tab }
 import ./deduction { links_in_reach }
-import ./playing { chalk, crossed_from, has_lines, label_of, open_back, open_saved, sew, sew_by_hints, sewn_count, status }
+import ./playing {
+  chalk, crossed_from, has_lines, label_of, open_back, open_saved, save_from_other_tab, sew,
+  sew_by_hints, sewn_count, status,
+}
 import ./sewing { Sewing }
 import ./weaver { weave }
 
@@ -161,7 +164,7 @@ test "a rival's overfilled square is named and marked" {
 test "Chalk them isn't saved over another tab's work, and doesn't bring back a stale hint" {
   tab = open_back()
   tab.click("Hint")
-  tab.store(:local, "progress", `{"works":{"hatchling":{"number":2}}}`, is_heard: false)
+  save_from_other_tab(tab, :hatchling, `{"number":2}`)
   tab.click("Chalk them")
   expect status(tab).starts_with("Another tab has changed this puzzle")
   expect tab.count(css(".back .chalk-mark, .hinted")) == 0 and tab.is_disabled("Undo")
