@@ -2,8 +2,8 @@ import test_tabs { css }
 import ./board { Board }
 import ./dragons { Dragon }
 import ./playing {
-  click_hole, drag, has_lines, open_back, open_saved, place_on_back, point_to, sew, sewn_count,
-  status, stroke,
+  click_hole, drag, has_lines, open_back, open_saved, place_on_back, point_to, press_hole, sew,
+  sewn_count, status, stroke,
 }
 import ./sewing { Sewing }
 import ./weaver { weave }
@@ -94,7 +94,7 @@ test "the needle shows its reach, the free rings in it, and the strand behind it
 test "a dragon with a longer reach shows it, states it and keeps to it" {
   // The ring at J5 is 5 steps from F4, and the one at C7 is 6.
   tab = open_saved(:elder, [])
-  sew(tab, ["F4"])
+  press_hole(tab, "F4")
   expect status(tab).contains("up to 5 steps away")
   expect tab.attribute(css(".diamond"), "points") == "0,-5 5,0 0,5 -5,0"
   expect tab.count(css("#hole-J5.offered")) == 1 and tab.count(css("#hole-C7.offered")) == 0
@@ -104,7 +104,7 @@ test "a dragon with a longer reach shows it, states it and keeps to it" {
   tab.point_at(css(".back"), 10.0, 6.0)
   expect tab.texts(css(".too-far text")) == ["6 steps"]
 
-  sew(tab, ["C7"])
+  press_hole(tab, "C7")
   expect status(tab) == "C7 is 6 steps away, and the reach is only 5." and sewn_count(tab) == 0
   sew(tab, ["F4 J5"])
   expect sewn_count(tab) == 1
@@ -130,14 +130,14 @@ test "the steps are counted as the needle moves" {
 
 // What's drawn later lies on top, however the halo swells.
 test "a hint's circle is drawn under every hole, square and thread" {
-  (stitches, place) = each(("", `[cx="1.5"][cy="0.5"]`), ("I2 F1", `[cx="3"][cy="0"]`))
+  (sewn, place) = each((0, `[cx="1.5"][cy="0.5"]`), (1, `[cx="3"][cy="0"]`))
   tab = open_back()
-  sew(tab, [stitches])
+  if sewn == 1 { sew(tab, ["I2 F1"]) }
   tab.click("Hint")
   expect tab.count(css(".halo{place} + .hinted{place}")) == 1
   expect tab.count(css(".hinted ~ .holes")) == 9 and tab.count(css(".hinted ~ .tint")) == 4
   expect tab.count(css(".hinted ~ .shadow")) == 17 and tab.count(css(".hinted ~ .hole")) == 17
-  expect tab.count(css(".hinted ~ .sewn")) == (if stitches.is_empty() { 0 } else { 1 })
+  expect tab.count(css(".hinted ~ .sewn")) == sewn
 }
 
 test "the veil of a rival's loop fades the threads, and has a window for the hint's circle" {

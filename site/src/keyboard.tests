@@ -1,11 +1,11 @@
 import test_tabs { css }
-import ./playing { label_of, open_back, sew, sewn_count, status }
+import ./playing { label_of, open_back, press_hole, sew, sewn_count, status }
 
 with test_tabs
 
 test "the arrows, Enter and Delete sew and unpick" {
   tab = open_back()
-  tab.press_in(css("#hole-F1"), "enter")
+  press_hole(tab, "F1")
   tab.press("down")
   tab.press("space")
   expect label_of(tab, "F1").starts_with("F1, sewn to F3")
@@ -33,10 +33,10 @@ test "holding Enter down doesn't let go of the end again" {
 
 test "flipping the cloth puts the needle down" {
   tab = open_back()
-  sew(tab, ["F1"])
+  press_hole(tab, "F1")
   tab.click("Flip to the front")
   tab.click("Flip to the back")
-  sew(tab, ["F3"])
+  press_hole(tab, "F3")
   expect sewn_count(tab) == 0 and status(tab).starts_with("The needle is at F3.")
 }
 

@@ -1,7 +1,7 @@
 import test_tabs { css }
 import ./deduction { links_in_reach }
 import ./dragons { Dragon }
-import ./playing { chalk, crossed_from, drag, open_back, open_saved, sew, status }
+import ./playing { chalk, crossed_from, drag, open_back, open_saved, press_hole, sew, status }
 import ./sewing { Sewing }
 
 with test_tabs
@@ -45,7 +45,7 @@ test "a held bead's crossed rings are crossed and not offered, with either tool"
   chalk(tab, ["F3 F6", "F3 E3", "H4 F3", "H4 I2"])
   if each(false, true) { tab.press("c") }
   expect tab.count(css(".ring-cross")) == 0
-  sew(tab, ["F3"])
+  press_hole(tab, "F3")
   expect tab.count(css(".ring-cross")) == 2 and tab.count(css(".offered .ring-cross")) == 0
   expect tab.count(css("#hole-F6 .ring-cross, #hole-E3 .ring-cross, #hole-H4.offered")) == 3
 }

@@ -1,16 +1,15 @@
-import test_tabs { BrowserTab, css, wait }
+import test_tabs { css, wait }
 import ./deduction { possible_links, links_in_reach }
 import ./dragons { Dragon }
 import ./playing {
-  answer, chalk, click_hole, crossed_from, drag, has_lines, is_back_up, label_of, open_back,
-  open_saved, point_to, save_from_other_tab, sew, sew_by_hints, sewn_count, status, stroke,
+  answer, chalk, click_hole, crossed_from, drag, go_over, has_chalk_in_hand, has_lines, is_back_up,
+  label_of, open_back, open_saved, point_to, press_hole, save_from_other_tab, sew, sew_by_hints,
+  sewn_count, status, stroke,
 }
 import ./sewing { Sewing }
 import ./weaver { weave }
 
 with test_tabs
-
-fn has_chalk_in_hand(tab: BrowserTab) -> Bool { tab.attribute("Chalk", "aria-pressed") == "true" }
 
 test "a cross sews nothing, outlasts a reload, and stops the needle in just its own direction" {
   tab = open_back()
@@ -61,19 +60,20 @@ test "chalk refuses a stitch that's too far or sewn, and neither is a move" {
 
 test "chalk doesn't unpick by a key or a button, or move a stitch" {
   tab = open_back()
-  sew(tab, ["F3 F6", "F3"])
+  sew(tab, ["F3 F6"])
+  press_hole(tab, "F3")
   expect tab.is_visible("Unpick it")
   tab.press("c")
   expect not tab.is_visible("Unpick it")
   tab.press(each("delete", "backspace"))
   expect status(tab).starts_with("F3 to F6 is sewn")
-  sew(tab, ["F3 H4"])
+  go_over(tab, ["F3 H4"])
   expect label_of(tab, "F3").contains("sewn to F6")
 }
 
 test "switching tools keeps hold of a bead, and chalk is offered every length in reach" {
   tab = open_back()
-  sew(tab, ["F1"])
+  press_hole(tab, "F1")
   tab.press("c")
   expect status(tab).starts_with("The chalk is at F1. Choose a ring up to 4 steps away")
   expect tab.attribute(css(".diamond"), "points") == "0,-4 4,0 0,4 -4,0"
@@ -132,7 +132,7 @@ test "a cross that leaves one ring sews it, as one move for Undo, Redo and savin
   match each("drag", "taps", "keys") {
     "drag" => drag(tab, "D9", "G9")
     "taps" => for hole in ["D9", "G9"] { click_hole(tab, hole) }
-    else => sew(tab, ["D9 G9"])
+    else => go_over(tab, ["D9 G9"])
   }
 
   expect label_of(tab, "D9").contains("sewn to B7") and tab.is_visible("Sewn 1 of 17")
@@ -150,7 +150,7 @@ test "a cross that leaves one ring sews it, as one move for Undo, Redo and savin
   }
 
   // A sewn bead shows its crosses while it's held.
-  sew(tab, ["D9"])
+  press_hole(tab, "D9")
   expect label_of(tab, "D9").starts_with("D9, sewn to B7, crossed out to G9,")
 }
 
@@ -160,7 +160,7 @@ test "only the rings at a numbered bead's length are open" {
   drag(tab, "C4", "E3")
   drag(tab, "C4", "C2")
   expect sewn_count(tab) == 0
-  sew(tab, ["C4 E5"])
+  go_over(tab, ["C4 E5"])
   expect label_of(tab, "C4").contains("sewn to A3") and sewn_count(tab) == 1
 }
 
@@ -201,7 +201,7 @@ test "a square has no say in which rings are open" {
   tab = open_back()
   sew(tab, ["B7 A4"])
   tab.click("Chalk")
-  sew(tab, ["A4 A3", "A4 C2", "A4 C4"])
+  go_over(tab, ["A4 A3", "A4 C2", "A4 C4"])
   expect label_of(tab, "A4").contains("sewn to B7")
   expect tab.count(css(`.is-broken[aria-label="Square A5–B6, crossed by 2 of 1"]`)) == 1
   expect status(tab)
@@ -223,7 +223,7 @@ test "a last ring that would close a loop early is flagged with its whole loop, 
   tab = open_back()
   sew(tab, ["A3 E3", "E3 E5"])
   tab.click("Chalk")
-  sew(tab, ["F3 I2", "F3 H4", "F3 F6", "F3 C2", "F3 C4"])
+  go_over(tab, ["F3 I2", "F3 H4", "F3 F6", "F3 C2", "F3 C4"])
   expect status(tab)
     == "F3 to F1 is the only one left, but it isn't sewn. That would close a loop too early. The loop in red has only 2 of the 17 visible stitches."
   expect has_lines(tab, ".loop .in-front", ["3,0 4,2", "4,4 3,2"])
@@ -239,7 +239,7 @@ test "a last ring isn't sewn over another tab's work, or said to be" {
   tab = open_back()
   tab.click("Chalk")
   save_from_other_tab(tab, :hatchling, `{"number":2}`)
-  sew(tab, ["D9 G9"])
+  go_over(tab, ["D9 G9"])
   expect status(tab).starts_with("Another tab has changed this puzzle")
   expect sewn_count(tab) == 0 and crossed_from(tab, "D9").is_empty() and tab.is_disabled("Undo")
 }
@@ -259,7 +259,7 @@ test "on every dragon, crossing out the last wrong stitch sews just its bead, an
   )
   expect sewn_count(tab) == 0
   tab.press("c")
-  sew(tab, ["{right.start.name()} {woven.puzzle.hidden(wrong).end.name()}"])
+  go_over(tab, ["{right.start.name()} {woven.puzzle.hidden(wrong).end.name()}"])
   expect status(tab).starts_with("{right.start.name()} to {right.end.name()} is sewn")
   expect sewn_count(tab) == 1
 }

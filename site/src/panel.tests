@@ -1,7 +1,7 @@
 import test_tabs { BrowserTab, css, wait }
 import ./playing {
-  answer, open_back, open_saved, open_stored, save_text, sew, sew_by_hints, sewn_count, status,
-  work_text,
+  answer, go_over, open_back, open_saved, open_stored, press_hole, save_text, sew, sew_by_hints,
+  sewn_count, status, work_text,
 }
 import ./thread { Link }
 import ./weaver { weave }
@@ -43,7 +43,7 @@ fn tour_panel(tab: BrowserTab, look: fn()) {
   look()
   while not status(tab).contains("loop early, with") { tab.click("Show why") }
   look()
-  sew(tab, ["B4"])
+  press_hole(tab, "B4")
   expect tab.is_visible("Unpick it")
   look()
   tab.press("c")
@@ -135,9 +135,9 @@ test "nor do the longest messages about a last ring move them" {
   sew(tab, ["B7 A4", "A3 E3", "E3 E5"])
   tab.press("c")
   places = risky_places(tab)
-  sew(tab, ["A4 A3", "A4 C2", "A4 C4"])
+  go_over(tab, ["A4 A3", "A4 C2", "A4 C4"])
   expect status(tab).ends_with("but has 2.") and risky_places(tab) == places
-  sew(tab, ["F3 I2", "F3 H4", "F3 F6", "F3 C2", "F3 C4"])
+  go_over(tab, ["F3 I2", "F3 H4", "F3 F6", "F3 C2", "F3 C4"])
   expect status(tab).ends_with("visible stitches.") and risky_places(tab) == places
   expect is_message_whole(tab)
 }

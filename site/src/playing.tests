@@ -131,17 +131,35 @@ pub fn click_hole(tab: BrowserTab, hole: Str) { stroke(tab, [place_of(hole)]) }
 
 pub fn drag(tab: BrowserTab, from: Str, to: Str) { stroke(tab, [place_of(from), place_of(to)]) }
 
-// Sews by the keyboard, which needs no real browser. Each stitch is written as in `answer`.
-pub fn sew(tab: BrowserTab, stitches: [Text]) {
+// Presses Enter on a hole, which picks up its bead, or takes one that's held to its ring. Keys need
+// no real browser.
+pub fn press_hole(tab: BrowserTab, hole: Str) { tab.press_in(css("#hole-{hole}"), "enter") }
+
+// Goes from each bead to its ring, with whichever tool is in hand. Each stitch is written as in
+// `answer`.
+pub fn go_over(tab: BrowserTab, stitches: [Text]) {
   for stitch in stitches {
-    for hole in stitch.words() { tab.press_in(css("#hole-{hole}"), "enter") }
+    [bead, ring] = stitch.words().list() else panic("{stitch} isn't a stitch")
+    press_hole(tab, bead)
+    press_hole(tab, ring)
   }
+}
+
+pub fn has_chalk_in_hand(tab: BrowserTab) -> Bool {
+  tab.attribute("Chalk", "aria-pressed") == "true"
+}
+
+// Goes over these stitches with the needle, which has to be in hand.
+pub fn sew(tab: BrowserTab, stitches: [Text]) {
+  expect not has_chalk_in_hand(tab)
+  go_over(tab, stitches)
 }
 
 // Takes the chalk, goes over these stitches, and takes the needle again.
 pub fn chalk(tab: BrowserTab, stitches: [Text]) {
   tab.press("c")
-  sew(tab, stitches)
+  expect has_chalk_in_hand(tab)
+  go_over(tab, stitches)
   tab.press("c")
 }
 

@@ -2,8 +2,8 @@ import random
 import test_tabs { BrowserTab, css }
 import ./dragons { Dragon }
 import ./playing {
-  answer, chalk, crossed_from, label_of, open_back, open_saved, open_stored, save_from_other_tab,
-  save_text, sew, sewn_count, show_back, status,
+  answer, chalk, crossed_from, go_over, label_of, open_back, open_saved, open_stored, press_hole,
+  save_from_other_tab, save_text, sew, sewn_count, show_back, status,
 }
 import ./puzzle { Puzzle }
 import ./weaver { weave }
@@ -49,7 +49,7 @@ fn shown_stitches(tab: BrowserTab) -> List<Text> {
 fn shown_crosses(tab: BrowserTab) -> List<Text> {
   var shown = List<Text>()
   for bead in beads {
-    sew(tab, [bead])
+    press_hole(tab, bead)
     for ring in crossed_from(tab, bead) { shown.push("{bead} {ring}") }
     tab.press("escape")
   }
@@ -276,7 +276,7 @@ test "no move of any kind is saved over work that the player hasn't seen" {
     :sew => sew(tab, ["G7 I7"])
     :chalk => {
       tab.press("c")
-      sew(tab, ["G7 I7"])
+      go_over(tab, ["G7 I7"])
     }
     :unpick => tab.press_in(css("#hole-F1"), "delete")
     :undo => tab.click("Undo")
@@ -313,7 +313,7 @@ test "what another tab does to another dragon changes nothing that this one show
   }
 
   match each("needle", "hint", "redo", "replay") {
-    "needle" => sew(tab, ["F1"])
+    "needle" => press_hole(tab, "F1")
     "hint" => tab.click("Hint")
     "redo" => {
       sew(tab, ["F1 F3", "B7 A4"])

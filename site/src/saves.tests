@@ -3,8 +3,8 @@ import random
 import test_tabs { BrowserTab, css }
 import ./dragons { Dragon }
 import ./playing {
-  chalk, crossed_from, label_of, open_back, save_from_other_tab, sew, sew_by_hints, sewn_count,
-  show_back_of, status,
+  chalk, crossed_from, go_over, label_of, open_back, save_from_other_tab, sew, sew_by_hints,
+  sewn_count, show_back_of, status,
 }
 import ./progress { Progress }
 import ./thread { Link }
@@ -34,7 +34,7 @@ test "a last ring that can't be saved is still sewn, and undoing it leaves nothi
   sew(tab, ["F1 F3"])
   tab.set_storage_full(true)
   tab.press("c")
-  sew(tab, ["D9 G9"])
+  go_over(tab, ["D9 G9"])
   expect status(tab) == "D9 to B7 is sewn, since it was the only one left for that bead."
   expect sewn_count(tab) == 2
   expect tab.texts(css(".warnings p")) == ["Moves not saved: storage was full or blocked."]

@@ -1,8 +1,8 @@
 import test_tabs { css, open_tab }
 import ./dragons { Dragon }
 import ./playing {
-  expect_puzzle, is_back_up, label_of, open_back, open_saved, open_stored, save_text, sew,
-  sewn_count, show_back_of, status,
+  expect_puzzle, is_back_up, label_of, open_back, open_saved, open_stored, press_hole, save_text,
+  sew, sewn_count, show_back_of, status,
 }
 import ./weaver { weave }
 
@@ -27,7 +27,7 @@ test "changing dragons lets go of the needle" {
   tab = open_tab("/")
   tab.click("Firedrake")
   tab.click("Flip to the back")
-  sew(tab, ["G10"])
+  press_hole(tab, "G10")
   expect status(tab).starts_with("The needle is at G10. Choose a ring")
   tab.click("Hatchling")
   tab.click("Flip to the back")
@@ -38,7 +38,7 @@ test "a hole that only starts a stitch has no bead, and one that only ends one h
   tab = open_tab("/")
   tab.click("Sea Serpent")
   tab.click("Flip to the back")
-  sew(tab, ["A11"])
+  press_hole(tab, "A11")
   expect status(tab) == "No stitch ends at A11. Start from a gold bead."
   sew(tab, ["C11 E12"])
   expect status(tab) == "No stitch starts at E12. Take the thread to a ring."
@@ -95,7 +95,8 @@ test "a new puzzle is just its own dragon's, and has the same clues later" {
 
 test "two tabs sew the same cloth without losing each other's stitches" {
   (first, second) = (open_back(), open_back())
-  sew(first, ["F1 F3", "I5"])
+  sew(first, ["F1 F3"])
+  press_hole(first, "I5")
   sew(second, ["B7 A4"])
   expect status(first).starts_with("Join each bead")
   sew(first, ["I5 I2"])

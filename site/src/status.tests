@@ -1,8 +1,8 @@
 import test_tabs { BrowserTab, css, open_tab }
 import ./deduction { links_in_reach }
 import ./playing {
-  chalk, crossed_from, has_lines, label_of, open_back, open_saved, save_from_other_tab, sew,
-  sew_by_hints, sewn_count, status,
+  chalk, crossed_from, go_over, has_lines, label_of, open_back, open_saved, save_from_other_tab,
+  sew, sew_by_hints, sewn_count, status,
 }
 import ./sewing { Sewing }
 import ./weaver { weave }
@@ -64,7 +64,7 @@ test "a refusal comes before a broken clue, which comes before the tool, but not
   sew(tab, ["C4 C2"])
   tab.press("c")
   expect status(tab) == "The stitch from C4 should be 3 steps long."
-  sew(tab, ["F3 G7"])
+  go_over(tab, ["F3 G7"])
   expect status(tab) == "G7 is 5 steps away, and the reach is only 4."
   tab.press("c")
   expect status(tab) == "The stitch from C4 should be 3 steps long."
