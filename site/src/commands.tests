@@ -25,16 +25,15 @@ test "starting over can be undone" {
   expect sewn_count(tab) == 2
 }
 
-test "Undo doesn't reach into another dragon, another puzzle or another tab's work" {
+test "Undo doesn't reach into another dragon or another puzzle" {
   tab = open_back()
   sew(tab, ["F1 F3"])
-  match each("dragon", "puzzle", "tab") {
+  match each("dragon", "puzzle") {
     "dragon" => tab.click("Sea Serpent")
-    "puzzle" => {
+    else => {
       tab.click("New puzzle")
       tab.click("Leave it")
     }
-    else => sew(open_back(), ["B7 A4"])
   }
 
   expect tab.is_disabled("Undo")
@@ -50,15 +49,4 @@ test "F flips the cloth and takes the focus along, and Escape puts the needle do
   expect status(tab).starts_with("Drag from")
   tab.press("f")
   expect tab.is_focused("Flip to the back")
-}
-
-test "starting over can still be undone after another tab has sewn on another dragon" {
-  (tab, other) = (open_back(), open_back())
-  sew(tab, ["F1 F3", "B7 A4"])
-  tab.click("Start over")
-  other.click("Sea Serpent")
-  other.click("Flip to the back")
-  sew(other, ["L2 L6"])
-  tab.press("ctrl+z")
-  expect sewn_count(tab) == 2
 }

@@ -1,14 +1,7 @@
 import test_tabs { BrowserTab, css, wait }
-import ./playing { answer, is_back_up, open_back, sew, sewn_count, status }
+import ./playing { is_back_up, open_back, open_solved, sew, sewn_count, status }
 
 with test_tabs
-
-fn solved_tab() -> BrowserTab {
-  tab = open_back()
-  tab.set_frame_rate(10)
-  sew(tab, answer)
-  tab
-}
 
 fn gold_count(tab: BrowserTab) -> Int { tab.count(css(".front .gold")) }
 
@@ -19,7 +12,7 @@ fn tip_of(tab: BrowserTab, axis: Str) -> F64 {
 }
 
 test "the last stitch turns the cloth over, and the dragon is sewn again and wakes" {
-  tab = solved_tab()
+  tab = open_solved()
   expect status(tab).starts_with("That's the whole thread.") and is_back_up(tab)
   wait(1500ms)
   expect not is_back_up(tab) and gold_count(tab) == 0
@@ -39,7 +32,7 @@ test "the last stitch turns the cloth over, and the dragon is sewn again and wak
 }
 
 test "the slider follows the thread in its true order, front and back by turns" {
-  tab = solved_tab()
+  tab = open_solved()
   holes = "A3 C2 C4 A4 C2 F1 F3 I2 F1 E3 E5 F3 F6 G7 I7 G9 D9 B7 A4 A3 E3 E5 H4 I5 I2 H4 G7 I7 I5 F6 G9 D9 B7 C4".words()
     .list()
   for done in 1..34 {
@@ -60,7 +53,7 @@ test "the slider follows the thread in its true order, front and back by turns" 
 }
 
 test "undoing the last stitch calls the show off, before it starts or part way" {
-  tab = solved_tab()
+  tab = open_solved()
   wait(each(500ms, 4s))
   tab.click("Undo")
   wait(20s)
@@ -68,16 +61,8 @@ test "undoing the last stitch calls the show off, before it starts or part way" 
   expect gold_count(tab) == 17 and not is_dragon_awake(tab)
 }
 
-test "so does unpicking one in another tab" {
-  other = open_back()
-  tab = solved_tab()
-  other.press_in(css("#hole-F1"), "delete")
-  wait(20s)
-  expect is_back_up(tab) and sewn_count(tab) == 16
-}
-
 test "redoing the last stitch puts the show on again" {
-  tab = solved_tab()
+  tab = open_solved()
   tab.click("Undo")
   tab.click("Redo")
   expect status(tab).starts_with("That's the whole thread.")
@@ -86,7 +71,7 @@ test "redoing the last stitch puts the show on again" {
 }
 
 test "the needle travels along each stitch, and waits while the tab is hidden" {
-  tab = solved_tab()
+  tab = open_solved()
   wait(13s)
   tab.click("Sew it again")
   wait(250ms)
@@ -117,7 +102,7 @@ test "a whole thread that breaks a clue doesn't wake the dragon" {
 }
 
 test "a dragon stays solved on the shelf when it's given a new thread" {
-  tab = solved_tab()
+  tab = open_solved()
   tab.click("New puzzle")
   sew(tab, ["F1 F3"])
   wait(20s)

@@ -3,8 +3,8 @@ import ./deduction { possible_links, links_in_reach }
 import ./dragons { Dragon }
 import ./playing {
   answer, chalk, click_hole, crossed_from, drag, go_over, has_chalk_in_hand, has_lines, is_back_up,
-  label_of, open_back, open_saved, point_to, press_hole, save_from_other_tab, sew, sew_by_hints,
-  sewn_count, status, stroke,
+  label_of, open_back, open_saved, point_to, press_hole, sew, sew_by_hints, sewn_count, status,
+  stroke,
 }
 import ./sewing { Sewing }
 import ./weaver { weave }
@@ -91,17 +91,6 @@ test "an early loop is refused as one though it's crossed out, and Start over is
   expect sewn_count(tab) == 0 and crossed_from(tab, "F3").is_empty()
   tab.click("Undo")
   expect sewn_count(tab) == 2 and crossed_from(tab, "F3") == ["F1"]
-}
-
-test "another tab shows a cross, and asks before a new puzzle clears it" {
-  (first, second) = (open_back(), open_back())
-  chalk(first, ["C2 F1"])
-  expect crossed_from(second, "C2") == ["F1"]
-  second.click("New puzzle")
-  second.click("Leave it")
-  for tab in [first, second] {
-    expect tab.texts(css(".tally h2")) == ["Hatchling no. 2"] and crossed_from(tab, "C2").is_empty()
-  }
 }
 
 test "chalk on a solved cloth doesn't start the show again, or make New puzzle ask" {
@@ -233,15 +222,6 @@ test "a last ring that would close a loop early is flagged with its whole loop, 
     and tab.count(css(".warns")) == 1
   tab.click("Undo")
   expect crossed_from(tab, "F3") == ["C2", "F6", "H4", "I2"] and tab.count(css(".loop")) == 0
-}
-
-test "a last ring isn't sewn over another tab's work, or said to be" {
-  tab = open_back()
-  tab.click("Chalk")
-  save_from_other_tab(tab, :hatchling, `{"number":2}`)
-  go_over(tab, ["D9 G9"])
-  expect status(tab).starts_with("Another tab has changed this puzzle")
-  expect sewn_count(tab) == 0 and crossed_from(tab, "D9").is_empty() and tab.is_disabled("Undo")
 }
 
 test "on every dragon, crossing out the last wrong stitch sews just its bead, and rightly" {

@@ -81,6 +81,23 @@ pub fn open_saved(
   tab
 }
 
+// Sews the whole answer. Frames are few, so that the replay is quick to test.
+pub fn open_solved() -> BrowserTab {
+  tab = open_back()
+  tab.set_frame_rate(10)
+  sew(tab, answer)
+  tab
+}
+
+// Sews one stitch that's saved and one that isn't, and leaves the storage full.
+pub fn open_unsaved() -> BrowserTab {
+  tab = open_back()
+  sew(tab, ["F1 F3"])
+  tab.set_storage_full(true)
+  sew(tab, ["B7 A4"])
+  tab
+}
+
 // Leaves just this work in storage. Unless it's heard, the tab misses that, as a frozen one would.
 pub fn save_from_other_tab(tab: BrowserTab, dragon: Dragon, work: Text, is_heard: Bool = false) {
   tab.store(:local, "progress", save_text([(dragon, work)]), is_heard: is_heard)
@@ -184,6 +201,21 @@ pub fn crossed_from(tab: BrowserTab, hole: Str) -> List<Text> {
   (_, some(rest)) = label.cut_text("crossed out to ") else return []
   rest.cut(',').0.words().list().filter(word => word != "and").map(word => "{word}")
 }
+
+// These beads' crosses, written as stitches. Each is picked up, since a sewn one hides its crosses
+// until then.
+pub fn shown_crosses(tab: BrowserTab, beads: [Text]) -> List<Text> {
+  var shown = List<Text>()
+  for bead in beads {
+    press_hole(tab, bead)
+    for ring in crossed_from(tab, bead) { shown.push("{bead} {ring}") }
+    tab.press("escape")
+  }
+
+  shown
+}
+
+pub fn shows_unsaved(tab: BrowserTab) -> Bool { tab.is_visible(css(".unsaved")) }
 
 pub fn has_lines(tab: BrowserTab, group: Str, lines: [Text]) -> Bool {
   tab.count(css("{group} polyline")) == lines.size

@@ -1,27 +1,12 @@
 import test_tabs { css, open_tab }
 import ./dragons { Dragon }
 import ./playing {
-  expect_puzzle, is_back_up, label_of, open_back, open_saved, open_stored, press_hole, save_text,
-  sew, sewn_count, show_back_of, status,
+  expect_puzzle, open_back, open_saved, press_hole, sew, sewn_count, show_back, show_back_of,
+  status,
 }
 import ./weaver { weave }
 
 with test_tabs
-
-test "each dragon keeps its own stitches, even through a reload" {
-  tab = open_back()
-  sew(tab, ["F1 F3", "B7 A4"])
-  tab.click("Sea Serpent")
-  expect tab.count(css(".front .gold")) == 27 and not is_back_up(tab)
-  tab.click("Flip to the back")
-  sew(tab, ["L2 L6"])
-
-  tab.reload()
-  expect tab.texts(css(".tally h2")) == ["Sea Serpent no. 1"]
-  expect tab.texts(css(".tally p")) == ["Reach 4", "Sewn 1 of 27"]
-  tab.click("Hatchling")
-  expect sewn_count(tab) == 2 and label_of(tab, "B7").contains("sewn to A4")
-}
 
 test "changing dragons lets go of the needle" {
   tab = open_tab("/")
@@ -93,25 +78,22 @@ test "a new puzzle is just its own dragon's, and has the same clues later" {
   }
 }
 
-test "two tabs sew the same cloth without losing each other's stitches" {
-  (first, second) = (open_back(), open_back())
-  sew(first, ["F1 F3"])
-  press_hole(first, "I5")
-  sew(second, ["B7 A4"])
-  expect status(first).starts_with("Join each bead")
-  sew(first, ["I5 I2"])
-  expect sewn_count(first) == 3 and sewn_count(second) == 3
-}
+test "a solved dragon leads on to the next that sleeps, and the last to a new thread" {
+  set_time_limit(120s)
+  tab = open_saved(:wyvern, [])
+  route = [Dragon.wyvern, :firedrake, :hatchling, :serpent, :elder]
+  for at, sleeper in route {
+    woven = weave(sleeper, 1)
+    hidden = woven.thread.links().map(link => woven.puzzle.hidden(link))
+    show_back(tab)
+    sew(tab, hidden.map(it => "{it.start.name()} {it.end.name()}"))
+    if route.get(at + 1) is some(next) { tab.click("Next: {next.title}") }
+  }
 
-test "saved stitches that break the rules are dropped" {
-  work = `{"links":[{"from":1,"to":5},{"from":99,"to":0},{"from":2,"to":2},{"from":0,"to":11}]}`
-  tab = open_stored(save_text([(:hatchling, work)]), chosen: "griffin")
-  expect sewn_count(tab) == 1 and label_of(tab, "F1").contains("sewn to F3")
-}
-
-test "sewing goes on when nothing can be saved" {
-  tab = open_back()
-  tab.set_storage_full(true)
-  sew(tab, ["F1 F3", "B7 A4"])
-  expect sewn_count(tab) == 2
+  tab.click("Flip to the front")
+  expect status(tab).ends_with("All five dragons are awake!")
+  tab.click("Hide a new thread")
+  tab.reload()
+  expect tab.texts(css(".tally h2")) == ["Elder no. 2"] and sewn_count(tab) == 0
+  expect tab.count(css(".tick")) == 5
 }

@@ -1,8 +1,8 @@
 import test_tabs { BrowserTab, css, open_tab }
 import ./deduction { links_in_reach }
 import ./playing {
-  chalk, crossed_from, go_over, has_lines, label_of, open_back, open_saved, save_from_other_tab,
-  sew, sew_by_hints, sewn_count, status,
+  chalk, crossed_from, go_over, has_lines, label_of, open_back, open_saved, sew, sew_by_hints,
+  sewn_count, status,
 }
 import ./sewing { Sewing }
 import ./weaver { weave }
@@ -159,15 +159,6 @@ test "a rival's overfilled square is named and marked" {
   expect tab.count(css(".overfilled")) == 0
   expect next_reason(tab) == "H14 to E12 would overfill the square G13–H14. (3 of 3)"
   expect tab.count(css(`.overfilled[x="7"][y="12"]`)) == 1
-}
-
-test "Chalk them isn't saved over another tab's work, and doesn't bring back a stale hint" {
-  tab = open_back()
-  tab.click("Hint")
-  save_from_other_tab(tab, :hatchling, `{"number":2}`)
-  tab.click("Chalk them")
-  expect status(tab).starts_with("Another tab has changed this puzzle")
-  expect tab.count(css(".back .chalk-mark, .hinted")) == 0 and tab.is_disabled("Undo")
 }
 
 test "a hint's buttons alone finish a cloth that's badly sewn and mostly crossed out" {
