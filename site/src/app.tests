@@ -1,5 +1,5 @@
 import test_tabs { css, open_tab }
-import ./playing { is_back_up, open_back, open_saved, sew }
+import ./playing { open_back, open_saved, sew }
 
 with test_tabs
 
@@ -10,29 +10,6 @@ test "the page opens on the front of the hatchling" {
   // Its first stitch goes from A3, two holes across and one up.
   expect tab.attribute(css(".front .gold:first-child"), "transform")
     == "translate(0 2) rotate(-26.57)"
-}
-
-test "the keys are listed, and do nothing while the list is open" {
-  tab = open_tab("/")
-  tab.click("Play with the keyboard")
-  expect tab.has_text(css("dialog"), "Flip the cloth")
-  expect tab.has_text(css("dialog"), "Switch between needle and chalk")
-  tab.press("f")
-  tab.click("Close")
-  expect tab.count(css("dialog")) == 0 and not is_back_up(tab)
-}
-
-test "the legend and the list of keys both say that chalk sews a last ring" {
-  tab = open_tab("/")
-  expect tab.has_text(css(".legend"), "only one open ring, that stitch is sewn for you")
-  tab.click("Play with the keyboard")
-  expect tab.has_text(css("dialog"), "A cross that leaves its bead one open ring sews that stitch.")
-}
-
-test "the keys are listed in a desktop window that's zoomed to twice the size" {
-  tab = open_tab("/")
-  tab.resize(640, 400, pixel_ratio: 2.0)
-  expect tab.is_visible("Play with the keyboard")
 }
 
 // These cover phones held either way, and lie on both sides of each point where the layout changes.

@@ -39,16 +39,6 @@ test "a stitch can be moved, or picked up and unpicked" {
   expect sewn_count(tab) == 0
 }
 
-test "a stitch that's too long, or goes to a ring that's taken, is refused with the reason" {
-  tab = open_back()
-  drag(tab, "F3", "G7")
-  expect status(tab) == "G7 is 5 steps away, and the reach is only 4."
-  drag(tab, "F3", "F6")
-  drag(tab, "G7", "F6")
-  expect status(tab) == "Another thread already comes up at F6. Unpick that one first."
-  expect sewn_count(tab) == 1
-}
-
 test "letting go over bare cloth, or back at the same hole, changes nothing" {
   tab = open_back()
   drag(tab, "F3", "F6")

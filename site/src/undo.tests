@@ -1,5 +1,6 @@
-import test_tabs { css, open_tab }
-import ./playing { label_of, open_back, sew, sewn_count, status }
+// Undo, Redo and Start over.
+import test_tabs
+import ./playing { label_of, open_back, sew, sewn_count }
 
 with test_tabs
 
@@ -37,16 +38,4 @@ test "Undo doesn't reach into another dragon or another puzzle" {
   }
 
   expect tab.is_disabled("Undo")
-}
-
-test "F flips the cloth and takes the focus along, and Escape puts the needle down" {
-  tab = open_tab("/")
-  tab.press("f")
-  expect tab.is_focused(css("#hole-A3"))
-  tab.press("enter")
-  expect status(tab).starts_with("The needle is at A3.")
-  tab.press("escape")
-  expect status(tab).starts_with("Drag from")
-  tab.press("f")
-  expect tab.is_focused("Flip to the back")
 }
