@@ -1,7 +1,7 @@
 import test_tabs { BrowserTab, css, wait }
 import ./playing {
-  answer, go_over, open_back, open_saved, open_stored, press_hole, save_text, sew, sew_by_hints,
-  sewn_count, status, work_text,
+  Device, answer, click_or_tap, go_over, open_back, open_saved, open_stored, press_hole, save_text,
+  sew, sew_by_hints, sewn_count, status, work_text,
 }
 import ./thread { Link }
 import ./weaver { weave }
@@ -9,7 +9,7 @@ import ./weaver { weave }
 with test_tabs
 
 // The panel is at its narrowest on the first two, and has its other widths on the rest.
-const screens = [
+const screens: List<(Int, Int)> = [
   (320, 568), (640, 360), (667, 375), (360, 640), (375, 667), (390, 800), (834, 1194), (1280, 800),
 ]
 
@@ -67,6 +67,20 @@ fn tour_panel(tab: BrowserTab, look: fn()) {
   }
 
   expect tab.texts(css(".tally h2")) == ["Sea Serpent no. 101"]
+
+  // These are the longest messages about a last ring.
+  tab.click("Hatchling, solved")
+  tab.click("Start over")
+  tab.press("c")
+  sew(tab, ["B7 A4", "A3 E3", "E3 E5"])
+  tab.press("c")
+  look()
+  go_over(tab, ["A4 A3", "A4 C2", "A4 C4"])
+  expect status(tab).ends_with("but has 2.")
+  look()
+  go_over(tab, ["F3 I2", "F3 H4", "F3 F6", "F3 C2", "F3 C4"])
+  expect status(tab).ends_with("visible stitches.")
+  look()
 }
 
 test "on a phone held sideways, a solved puzzle's panel stays on the screen" {
@@ -118,28 +132,13 @@ fn risky_places(tab: BrowserTab) -> List<Int> {
   boxes.map(box => (box.y - top).round().to_int() else panic("a button has no place"))
 }
 
-test "the toolbar and the shelf stay put, so they never come under a click meant for another" {
+test "the toolbar, Chalk and the shelf stay put, whatever the panel shows" {
   set_time_limit(120s)
   (width, height) = each(screens)
   tab = open_late_game(has_touch: each(touch_or_not))
   tab.resize(width, height)
   places = risky_places(tab)
   tour_panel(tab, () => { expect risky_places(tab) == places })
-}
-
-test "nor do the longest messages about a last ring move them" {
-  set_time_limit(120s)
-  (width, height) = each(screens)
-  tab = open_saved(:hatchling, [], has_touch: each(touch_or_not))
-  tab.resize(width, height)
-  sew(tab, ["B7 A4", "A3 E3", "E3 E5"])
-  tab.press("c")
-  places = risky_places(tab)
-  go_over(tab, ["A4 A3", "A4 C2", "A4 C4"])
-  expect status(tab).ends_with("but has 2.") and risky_places(tab) == places
-  go_over(tab, ["F3 I2", "F3 H4", "F3 F6", "F3 C2", "F3 C4"])
-  expect status(tab).ends_with("visible stitches.") and risky_places(tab) == places
-  expect is_message_whole(tab)
 }
 
 // Where Sew it for me and Show why are, from the panel's corner.
@@ -149,17 +148,29 @@ fn offer_places(tab: BrowserTab) -> List<(F64, F64)> {
   boxes[..2].map(box => ((box.x - panel.x).round(), (box.y - panel.y).round()))
 }
 
-test "a hint's buttons stay put as Show why goes round, and when Chalk them goes" {
+test "no button moves for a short hint or a long one, as Show why goes round and Chalk them goes" {
   set_time_limit(120s)
-  (width, height) = each(screens)
-  tab = open_late_game(has_touch: each(touch_or_not))
-  tab.resize(width, height)
-  tab.click("Hint")
-  places = offer_places(tab)
-  for button in ["Show why", "Show why", "Show why", "Chalk them"] {
-    tab.click(button)
-    expect offer_places(tab) == places
+  ((width, height), has_touch) = (each(screens + [(390, 844)]), each(touch_or_not))
+  device = if has_touch { Device.finger } else { Device.mouse }
+  tab = match each("short", "long") {
+    "short" => open_saved(:hatchling, [], has_touch: has_touch)
+    else => open_saved(:elder, before_long_hint, number: 29, has_touch: has_touch)
   }
+
+  tab.resize(width, height)
+  places = risky_places(tab)
+  click_or_tap(tab, device, "Hint")
+  expect risky_places(tab) == places
+  offers = offer_places(tab)
+  var reasons = Set<Text>()
+  while not reasons.has(status(tab)) {
+    reasons.add(status(tab))
+    click_or_tap(tab, device, "Show why")
+    expect risky_places(tab) == places and offer_places(tab) == offers
+  }
+
+  click_or_tap(tab, device, "Chalk them")
+  expect risky_places(tab) == places and offer_places(tab) == offers
 }
 
 test "after a long hint on a phone, two taps on the edge of Undo undo two moves" {
@@ -178,25 +189,4 @@ test "after a long hint on a phone, two taps on the edge of Undo undo two moves"
   }
 
   expect tab.texts(css(".tally h2")) == ["Elder no. 29"] and sewn_count(tab) == 13
-}
-
-test "no button moves under a finger for a short hint or a long one, as Show why goes round" {
-  set_time_limit(120s)
-  (width, height) = each((390, 844), (320, 568), (667, 375))
-  tab = match each("short", "long") {
-    "short" => open_saved(:hatchling, [], has_touch: true)
-    else => open_saved(:elder, before_long_hint, number: 29, has_touch: true)
-  }
-
-  tab.resize(width, height)
-  places = risky_places(tab)
-  tab.tap("Hint")
-  expect risky_places(tab) == places
-  offers = offer_places(tab)
-  var reasons = Set<Text>()
-  while not reasons.has(status(tab)) {
-    reasons.add(status(tab))
-    tab.tap("Show why")
-    expect risky_places(tab) == places and offer_places(tab) == offers
-  }
 }
