@@ -1,5 +1,5 @@
 import test_tabs { css, open_tab }
-import ./playing { open_back, open_saved, sew }
+import ./playing { click_hole, drag, open_back, open_saved, sew, status }
 
 with test_tabs
 
@@ -10,6 +10,24 @@ test "the page opens on the front of the hatchling" {
   // Its first stitch goes from A3, two holes across and one up.
   expect tab.attribute(css(".front .gold:first-child"), "transform")
     == "translate(0 2) rotate(-26.57)"
+}
+
+test "the first few moves go as README.md shows them" {
+  tab = open_back()
+  drag(tab, "F1", "F3")
+  expect tab.is_visible("Sewn 1 of 17")
+  click_hole(tab, "A3")
+  expect tab.count(css(".offered")) == 1 and tab.count(css("#hole-E3.offered")) == 1
+  click_hole(tab, "E3")
+  drag(tab, "E3", "E5")
+  drag(tab, "F3", "F1")
+  expect status(tab).ends_with("The loop in red has only 2 of the 17 visible stitches.")
+  tab.click("Chalk")
+  drag(tab, "D9", "G9")
+  expect status(tab) == "D9 to B7 is sewn, since it was the only one left for that bead."
+  tab.click("Chalk")
+  tab.click("Hint")
+  expect tab.is_visible("Sewn 4 of 17") and tab.is_visible("Sew it for me")
 }
 
 // These cover phones held either way, and lie on both sides of each point where the layout changes.
