@@ -169,6 +169,8 @@ beside it. The back is a mirror image, so column A is at the right.
 
 - In a narrow window, such as 683 by 650, F turns the front up and scrolls it off the screen. A
   refusal's reason can also be below the screen there, until the player scrolls.
+- After a click on the title or the margin, the next flip by Enter on a button can start the
+  half-second wait, as a click would.
 - With the browser's font size at Small, a hint spills out of the panel and shifts buttons sideways.
 - The browser's font size doesn't reach hints and refusals, though the headings and the legend grow.
 - The page has been tried only in Chromium, and not on a real phone or with a screen reader.

@@ -42,7 +42,7 @@ pub view Main(children: view(), ...main) {
 }
 
 // Goes round all that can flip the cloth, and hears each click after its target has acted on it.
-// <main> can't, since Stet only lets a control or a presentational element hear clicks.
+// <main> doesn't, since Stet warns of a click handler on anything but a control or a plain wrapper.
 pub view Controls(children: view()) {
   <div
     role="presentation"

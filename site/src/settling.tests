@@ -11,6 +11,8 @@ with test_tabs
 // The middle of F3 to F6 on the hatchling's back, where a press unpicks that stitch.
 const mid_stitch = (3.0, 3.5)
 
+// Stet notes that it dropped the second click. The back acts on the press, which Stet lets through,
+// so it's the cloth's own wait that's tested.
 test "with reduced motion, a double click on the front only flips it" {
   tab = open_back()
   tab.set_reduced_motion(true)
